@@ -1,0 +1,96 @@
+// A jack panel is a regular polygon with one socket in the middle of each side. A socket is known
+// by the number of its side, so no move can change which sockets are next to each other.
+import json { Json }
+import ./bearing { Bearing, Radius }
+import ./geometry { Point, Segment, midpoint, winding }
+
+pub const board_size = 2000
+
+// A center stays this far inside the board, which keeps the largest panel wholly on it.
+pub const margin = 170
+
+pub type Place = Int where margin <= it <= board_size - margin
+pub type SideCount = Int where 3 <= it <= 8
+pub type Side = Int where 0 <= it < 8
+
+// All that a player can change about a panel. `turn` is the direction of its first corner.
+pub data Pose { x: Place, y: Place, turn: Bearing = 0, is_flipped: Bool = false }
+Pose is Json
+
+pub fn Pose.center(self) -> Point { Point { x: @x, y: @y } }
+
+// Stops at the edge of the board.
+pub fn Pose.moved_to(self, x: Int, y: Int) -> Pose {
+  Pose { ..self, x: x.clamp(margin, board_size - margin), y: y.clamp(margin, board_size - margin) }
+}
+
+pub fn Pose.turned(self, degrees: Int) -> Pose {
+  Pose { ..self, turn: bearing.wrap(@turn + bearing.wrap(degrees)) }
+}
+
+// Turns over from left to right, like a page.
+pub fn Pose.flipped(self) -> Pose {
+  Pose { ..self, turn: bearing.wrap(180 - @turn), is_flipped: not @is_flipped }
+}
+
+pub data Panel { sides: SideCount, radius: Radius, pose: Pose }
+
+// Side n runs from corner n to corner n + 1, and the last corner is the first one again.
+pub fn Panel.corner(self, number: Int) -> Point {
+  step = bearing.step(@radius, @direction_of(number))
+  Point { x: @pose.x + step.x, y: @pose.y + step.y }
+}
+
+fn Panel.direction_of(self, corner: Int) -> Bearing {
+  around = 360 * corner / @sides
+  bearing.wrap(if @pose.is_flipped { @pose.turn - around } else { @pose.turn + around })
+}
+
+pub fn Panel.edge(self, side: Int) -> Segment {
+  Segment { from: @corner(side), to: @corner(side + 1) }
+}
+
+pub fn Panel.edges(self) -> List<Segment> { List.filled_by(@sides, side => @edge(side)) }
+
+pub fn Panel.socket(self, side: Side) -> Point { midpoint(@corner(side), @corner(side + 1)) }
+
+// Whether a straight cord from this side's socket to `target` leaves the panel at once. Otherwise
+// it runs back over the panel, or along its edge.
+pub fn Panel.faces(self, side: Side, target: Point) -> Bool {
+  edge = @edge(side)
+  lean = winding(edge.from, edge.to, target)
+  if @pose.is_flipped { lean > 0 } else { lean < 0 }
+}
+
+// A flip puts each socket at its exact mirror image.
+pub proof fn flip_mirrors_socket(panel: Panel, side: Side) {
+  spec before = panel.socket(side)
+  spec after = Panel { ..panel, pose: panel.pose.flipped() }.socket(side)
+  claim after.x - panel.pose.x == panel.pose.x - before.x and after.y == before.y
+
+  flip_mirrors_corner(panel, side)
+  flip_mirrors_corner(panel, side + 1)
+}
+
+proof fn flip_mirrors_corner(panel: Panel, number: Int) {
+  require 0 <= number <= 8
+
+  spec flipped = Panel { ..panel, pose: panel.pose.flipped() }
+  claim flipped.corner(number).x - panel.pose.x == panel.pose.x - panel.corner(number).x
+  claim flipped.corner(number).y == panel.corner(number).y
+
+  bearing.mirrored_step(panel.radius, panel.direction_of(number), flipped.direction_of(number))
+}
+
+// Any three sockets that ran clockwise run anticlockwise after a flip, and the other way about.
+pub proof fn flip_reverses_order(panel: Panel, a: Side, b: Side, c: Side) {
+  spec flipped = Panel { ..panel, pose: panel.pose.flipped() }
+  claim winding(flipped.socket(a), flipped.socket(b), flipped.socket(c))
+    == -winding(panel.socket(a), panel.socket(b), panel.socket(c))
+
+  flip_mirrors_socket(panel, a)
+  flip_mirrors_socket(panel, b)
+  flip_mirrors_socket(panel, c)
+}
+
+pub proof fn second_flip_undoes_first(pose: Pose) { claim pose.flipped().flipped() == pose }
