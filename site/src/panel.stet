@@ -54,6 +54,8 @@ pub fn Panel.edges(self) -> List<Segment> { List.filled_by(@sides, side => @edge
 
 pub fn Panel.socket(self, side: Side) -> Point { midpoint(@corner(side), @corner(side + 1)) }
 
+pub fn Panel.touches(self, line: Segment) -> Bool { line.touches(@edges()) }
+
 // Whether a straight cord from this side's socket to `target` leaves the panel at once. Otherwise
 // it runs back over the panel, or along its edge.
 pub fn Panel.faces(self, side: Side, target: Point) -> Bool {
