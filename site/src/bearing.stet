@@ -25,6 +25,12 @@ pub fn between(from: Point, to: Point) -> Bearing {
 // The smaller angle between two directions.
 pub fn gap(a: Bearing, b: Bearing) -> Int { min(wrap(a - b), wrap(b - a)) }
 
+// Turns a point clockwise about the origin, and rounds it.
+pub fn rotate(point: Point, degrees: Int) -> Point {
+  (x, y, radians) = (F64(point.x), F64(point.y), F64(degrees).to_radians())
+  Point.nearest(x * radians.cos() - y * radians.sin(), x * radians.sin() + y * radians.cos())
+}
+
 // The step of about this length in this direction. Both of its parts are even, so the point halfway
 // between two such steps is exact.
 pub fn step(length: Radius, direction: Bearing) -> Point {
@@ -51,4 +57,5 @@ expect step(100, 0) == Point { x: 100, y: 0 }
 expect step(100, 120) == Point { x: -50, y: 86 }
 expect step(100, 270) == Point { x: 0, y: -100 }
 expect between(Point { x: 5, y: 5 }, Point { x: 0, y: 0 }) == 225
+expect rotate(Point { x: 30, y: 10 }, 90) == Point { x: -10, y: 30 }
 expect gap(350, 20) == 30 and gap(20, 350) == 30

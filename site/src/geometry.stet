@@ -2,10 +2,18 @@
 // As in SVG, y grows downward.
 
 // This is far more room than a board needs, and little enough that no product overflows.
-pub type Coordinate = Int where -100_000 <= it <= 100_000
+const farthest = 100_000
+pub type Coordinate = Int where -farthest <= it <= farthest
 
 pub data Point { x: Coordinate, y: Coordinate }
 pub data Segment { from: Point, to: Point }
+
+pub fn Point.nearest(x: F64, y: F64) -> Point {
+  Point {
+    x: x.round().to_int_clamped(-farthest, farthest),
+    y: y.round().to_int_clamped(-farthest, farthest),
+  }
+}
 
 // Positive if a, b and c run clockwise on the screen, negative if they run anticlockwise, and zero
 // if they're in line.

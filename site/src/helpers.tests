@@ -17,3 +17,17 @@ pub fn cord(from: Size, from_side: Side, to: Size, to_side: Side) -> Cord {
 pub fn wired(take panels: List<Panel>, cords: [Cord]) -> Board {
   Board.wire(panels, cords) else panic("the test's cords don't fit")
 }
+
+// Panels 0 and 1 are joined to each other on the left, and 2 and 3 on the right. The two cords
+// between those pairs are crossed, and nothing else is tangled.
+pub fn twisted_ladder() -> Board {
+  wired(
+    [square(500, 600), square(500, 1200), square(1300, 600), square(1300, 1200)],
+    [
+      cord(0, south_west, 1, north_west),
+      cord(2, south_east, 3, north_east),
+      cord(0, south_east, 3, north_west),
+      cord(1, north_east, 2, south_west),
+    ],
+  )
+}

@@ -1,0 +1,104 @@
+// What a player can do: slide, turn or flip either one panel or a whole cluster.
+import ./bearing
+import ./board { Board }
+import ./clusters { Cluster }
+import ./geometry { Point, midpoint }
+import ./panel { Pose, board_size, margin }
+
+pub type Piece = panel(Size) | cluster(Cluster)
+pub type Move = slide(dx: Int, dy: Int) | turn(degrees: Int) | flip
+
+pub fn Piece.holds(self, panel: Size) -> Bool {
+  match self {
+    :panel(only) => panel == only
+    :cluster(cluster) => cluster.members.has(panel)
+  }
+}
+
+// The point that the piece turns about.
+pub fn Piece.center(self, board: Board) -> Point {
+  match self {
+    :panel(only) => board.panels[only].pose.center()
+    :cluster(cluster) => Point {
+      x: cluster.members.sum(member => board.panels[member].pose.x) / cluster.members.size,
+      y: cluster.members.sum(member => board.panels[member].pose.y) / cluster.members.size,
+    }
+  }
+}
+
+// Every panel's pose after the move.
+pub fn poses_after(board: Board, piece: Piece, move: Move) -> List<Pose> {
+  claim result.size == board.panels.size
+
+  // Nothing else on the board moves.
+  claim every i, panel in board.panels { piece.holds(i) or result[i] == panel.pose }
+
+  // A flip turns over every panel of the piece, and no other move turns over any.
+  claim every i, panel in board.panels {
+    (result[i].is_flipped != panel.pose.is_flipped) == (piece.holds(i) and move is :flip)
+  }
+
+  motion = motion_of(board, piece, move)
+  targets = board.panels.map(panel => motion.carry(panel.pose.center()))
+  shift = shift_onto_board(targets, piece)
+  List.filled_by(board.panels.size, i => {
+    pose = board.panels[i].pose
+    if not piece.holds(i) { return pose }
+    motion.orient(pose).moved_to(targets[i].x + shift.x, targets[i].y + shift.y)
+  })
+}
+
+// A rigid motion. It mirrors from left to right if asked, turns about the pivot, and then slides.
+data Motion { pivot: Point, mirrors: Bool = false, degrees: Int = 0, dx: Int = 0, dy: Int = 0 }
+
+fn motion_of(board: Board, piece: Piece, move: Move) -> Motion {
+  pivot = piece.center(board)
+  match move {
+    :slide(dx, dy) => Motion { pivot, dx: within_reach(dx), dy: within_reach(dy) }
+    :turn(degrees) => Motion { pivot, degrees: bearing.wrap(degrees) }
+    :flip if piece is :cluster(cluster) => turning_over(board, cluster)
+    :flip => Motion { pivot, mirrors: true }
+  }
+}
+
+// Nothing can slide farther than the width of the board.
+fn within_reach(distance: Int) -> Int { distance.clamp(-board_size, board_size) }
+
+// A cluster is turned over so that the two sockets that it hangs by change places, which is what
+// takes a twist out of their cords.
+fn turning_over(board: Board, cluster: Cluster) -> Motion {
+  (first, second) = (board.socket(cluster.plugs.0), board.socket(cluster.plugs.1))
+  Motion {
+    pivot: midpoint(first, second),
+    mirrors: true,
+    degrees: 2 * bearing.between(first, second),
+  }
+}
+
+fn Motion.orient(self, pose: Pose) -> Pose {
+  (if @mirrors { pose.flipped() } else { pose }).turned(@degrees)
+}
+
+fn Motion.carry(self, point: Point) -> Point {
+  x = if @mirrors { @pivot.x - point.x } else { point.x - @pivot.x }
+  turned = bearing.rotate(Point { x, y: point.y - @pivot.y }, @degrees)
+  Point { x: @pivot.x + turned.x + @dx, y: @pivot.y + turned.y + @dy }
+}
+
+// A piece that would hang over an edge is pushed back as a whole, so that it keeps its shape.
+fn shift_onto_board(targets: [Point], piece: Piece) -> Point {
+  var xs = List<Int>(), ys = List<Int>()
+  for i, target in targets {
+    if not piece.holds(i) { continue }
+    xs.push(target.x)
+    ys.push(target.y)
+  }
+
+  Point { x: shift_into_range(xs), y: shift_into_range(ys) }
+}
+
+fn shift_into_range(places: [Int]) -> Int {
+  under = max(0, margin - (places.min() else return 0))
+  over = max(0, (places.max() else return 0) - (board_size - margin))
+  under - over
+}
