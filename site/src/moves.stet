@@ -5,6 +5,9 @@ import ./clusters { Cluster }
 import ./geometry { Point, midpoint }
 import ./panel { Pose, board_size, margin }
 
+// How many degrees one press of a turn button is worth.
+pub const turn_step = 15
+
 pub type Piece = panel(Size) | cluster(Cluster)
 pub type Move = slide(dx: Int, dy: Int) | turn(degrees: Int) | flip
 
