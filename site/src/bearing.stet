@@ -3,7 +3,7 @@
 import ./geometry { Point }
 
 pub type Bearing = Int where 0 <= it < 360
-pub type Radius = Int where 100 <= it <= 170
+pub type Radius = Int where 100 <= it <= 200
 
 const cosine_scale = 10_000
 type Cosine = Int where 0 <= it <= cosine_scale

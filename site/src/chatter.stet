@@ -16,6 +16,12 @@ pub fn read_script(script: Str) -> List<Call> {
 // The call as the player hears it. You can always tell who's on the line.
 pub type Heard = clear(Call) | garbled(Call)
 
+pub fn Heard.call(self) -> Call {
+  match self {
+    :clear(call) | :garbled(call) => call
+  }
+}
+
 pub fn listen(call: Call, cord: Int, found: [Tangle]) -> Heard {
   claim (result is :clear(_)) == every tangle in found { not tangle.involves(cord) }
   claim if result is :clear(heard) { heard == call }

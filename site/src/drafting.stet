@@ -48,7 +48,8 @@ fn plug_toward(panel: Size, other: Size, drawn: Sketch, fittings: [Fitting]) -> 
 // panel shows is no clue to whether it needs a flip.
 fn fit(spot: Point, headings: [Bearing], radius: Radius, edit rng: Rng) -> Fitting? {
   pose = Pose { x: spot.x, y: spot.y, turn: rng.below(360), is_flipped: rng.chance(0.5) }
-  for sides in max(3, headings.size) + rng.below(3)..=8 {
+  fewest = max(4, headings.size) + rng.below(3)
+  for sides in fewest..=8 {
     fittings = List.filled_by(24, step => {
       turned = pose.turned(step * 15 / sides)
       plug_up(Panel { sides, radius: radius_for(sides, radius), pose: turned }, headings)
@@ -61,13 +62,9 @@ fn fit(spot: Point, headings: [Bearing], radius: Radius, edit rng: Rng) -> Fitti
   none
 }
 
-// A panel with few sides is drawn larger, so that they all look about the same size.
+// A square is drawn larger, so that all the panels look about the same size.
 fn radius_for(sides: SideCount, radius: Radius) -> Radius {
-  radius + match sides {
-    3 => 20
-    4 => 10
-    else => 0
-  }
+  if sides == 4 { radius + 15 } else { radius }
 }
 
 // Gives each heading the side that faces it best. This is none if two of them want the same side.

@@ -34,7 +34,7 @@ test "a cluster turns about its middle, and stops at the edge without being squa
   turned = poses_after(board, right_pair(board), :turn(90))
   expect turned[2..] == [Pose { x: 1600, y: 900, turn: 90 }, Pose { x: 1000, y: 900, turn: 90 }]
   pushed = poses_after(board, right_pair(board), :slide(5000, -5000))
-  expect centers(pushed[2..]) == [(1830, 170), (1830, 770)]
+  expect centers(pushed[2..]) == [(1800, 200), (1800, 800)]
 }
 
 test "a cluster that fits on the board keeps its shape, whatever the move" (

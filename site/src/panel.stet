@@ -7,7 +7,7 @@ import ./geometry { Point, Segment, midpoint, winding }
 pub const board_size = 2000
 
 // A center stays this far inside the board, which keeps the largest panel wholly on it.
-pub const margin = 170
+pub const margin = 200
 
 pub type Place = Int where margin <= it <= board_size - margin
 pub type SideCount = Int where 3 <= it <= 8

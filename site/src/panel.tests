@@ -14,7 +14,7 @@ test "a flip swaps left and right, and a quarter turn moves each socket to the n
 }
 
 test "at every angle, sockets run clockwise on the front and anticlockwise on the back" {
-  (sides, radius, is_flipped) = (each(3..=8), each(100, 135, 170), each(false, true))
+  (sides, radius, is_flipped) = (each(3..=8), each(100, 135, 200), each(false, true))
   for turn in 0..360 {
     panel = Panel { sides, radius, pose: Pose { x: margin, y: margin, turn, is_flipped } }
     for side in 0..sides {
@@ -34,4 +34,4 @@ test "a socket faces what's beyond its side, and not what's behind it or in line
   expect not square.faces(0, Point { x: 100, y: 100 })
 }
 
-expect square.pose.moved_to(-40, 9000) == Pose { x: 170, y: 1830 }
+expect square.pose.moved_to(-40, 9000) == Pose { x: 200, y: 1800 }

@@ -11,7 +11,7 @@ const dead_of_night_script: Str = embed "story/dead_of_night.txt"
 const first_light_script: Str = embed "story/first_light.txt"
 
 pub table Shift | time: Str | title: Str         | mischief: Mischief | seed: Int {
-  ten_oclock    | "10 pm"   | "A missing marrow" | :turning           | 1
+  ten_oclock    | "10 pm"   | "A missing marrow" | :turning           | 5
   closing_time  | "11 pm"   | "Closing time"     | :flipping          | 1
   midnight      | "12 am"   | "The river rises"  | :shuffling         | 1
   small_hours   | "2 am"    | "A twist"          | :twisting          | 1

@@ -8,7 +8,7 @@ import ./panel { board_size }
 // How large a board is. `clusters` has the number of panels in each of up to two clusters.
 pub data Plan { panels: Size, cords: Size, clusters: List<Size> = [] }
 
-pub fn Plan.radius(self) -> Radius { (172 - 5 * @panels).clamp(110, 150) }
+pub fn Plan.radius(self) -> Radius { (210 - 7 * @panels).clamp(120, 180) }
 
 pub data Link { from: Size, to: Size }
 pub data Sketch { spots: List<Point>, links: List<Link> = [] }
@@ -28,7 +28,7 @@ pub fn draw(plan: Plan, edit rng: Rng) -> Sketch {
   }
 
   while spots.size < plan.panels {
-    spots.push(lonely_spot(spots, max(200, 520 - 40 * plan.panels), edit rng))
+    spots.push(lonely_spot(spots, max(200, 480 - 40 * plan.panels), edit rng))
     groups.push(main_group)
   }
 
@@ -45,7 +45,7 @@ pub fn draw(plan: Plan, edit rng: Rng) -> Sketch {
 
 // A cluster's panels stand in a ring, tucked into a corner of the board.
 fn ring(size: Size, corner: Point, edit rng: Rng) -> List<Point> {
-  radius = 95 + 55 * size
+  radius = 120 + 55 * size
   (low, high) = (radius + 200, board_size - radius - 200)
   start = rng.below(360)
   List.filled_by(size, i => {

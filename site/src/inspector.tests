@@ -1,0 +1,68 @@
+// Reads the drawing back from the page, and judges it without any of the game's own geometry.
+import test_tabs { BrowserTab, css }
+
+pub type Xy = (F64, F64)
+
+fn read_points(tab: BrowserTab, selector: Str) -> List<Xy> {
+  text = tab.attribute(css(selector), "points") else panic("{selector} has no points")
+  text.split(' ').list().map(pair => {
+    (x, some(y)) = pair.cut(',') else panic("bad points")
+    (x.to_float() else panic("bad x"), y.to_float() else panic("bad y"))
+  })
+}
+
+pub fn corners(tab: BrowserTab, letter: Str) -> List<Xy> {
+  read_points(tab, "[data-panel={letter}] .rim")
+}
+
+pub fn center(tab: BrowserTab, letter: Str) -> Xy {
+  label = css("[data-panel={letter}] .letter")
+  number =
+    ["x", "y"].map(name => (tab.attribute(label, name) else "").to_float() else panic("no {name}"))
+  (number[0], number[1])
+}
+
+pub fn shows_back(tab: BrowserTab, letter: Str) -> Bool {
+  tab.count(css("[data-panel={letter}].back")) == 1
+}
+
+pub fn cords(tab: BrowserTab) -> List<List<Xy>> {
+  List.filled_by(tab.count(css(".cord")), i => read_points(tab, "[data-cord=\"{i}\"] .cloth"))
+}
+
+// Solves for how far along each line they meet. The very ends of the first line don't count.
+fn do_cross(a: Xy, b: Xy, c: Xy, d: Xy) -> Bool {
+  determinant = (b.0 - a.0) * (d.1 - c.1) - (b.1 - a.1) * (d.0 - c.0)
+  s = ((c.0 - a.0) * (d.1 - c.1) - (c.1 - a.1) * (d.0 - c.0)) / determinant
+  t = ((c.0 - a.0) * (b.1 - a.1) - (c.1 - a.1) * (b.0 - a.0)) / determinant
+  1e-9 < s < 1.0 - 1e-9 and 0.0 <= t <= 1.0
+}
+
+fn crosses_outline(cord: [Xy], outline: [Xy]) -> Bool {
+  List
+    .filled_by(outline.size, i => i)
+    .any(i => do_cross(cord[0], cord[1], outline[i], outline[(i + 1) % outline.size]))
+}
+
+// Every figure on the page has to agree with what an onlooker would count in the drawing.
+pub fn expect_honest_figures(tab: BrowserTab) {
+  lines = cords(tab)
+  outlines = tab.texts(css(".panel .letter")).map(letter => corners(tab, letter))
+  var crossings = 0, overruns = 0, clear = 0
+  for i, line in lines {
+    crossed = lines.count(other => other != line and do_cross(line[0], line[1], other[0], other[1]))
+    overrun = outlines.count(outline => crosses_outline(line, outline))
+    (crossings, overruns) = (crossings + crossed, overruns + overrun)
+    is_clear = crossed + overrun == 0
+    if is_clear { clear += 1 }
+    expect (tab.count(css("[data-cord=\"{i}\"].clear")) == 1) == is_clear
+    expect (tab.count(css(".call:nth-child({i + 1}).clear")) == 1) == is_clear
+  }
+
+  crossings /= 2
+  expect tab.texts(css("#tangle-count")) == [(crossings + overruns).with_noun("tangle", "tangles")]
+  expect tab.texts(css(".meter li"))
+    == [crossings.with_noun("crossing", "crossings"), "{overruns} across a panel"]
+  expect tab.texts(css("#clear-count")) == ["{clear} of {lines.size} clear"]
+  expect tab.count(css(".crossing")) == crossings and tab.count(css(".overrun")) == overruns
+}
