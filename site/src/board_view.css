@@ -14,6 +14,9 @@ svg {
   border-radius: 6px;
   background: radial-gradient(circle at 50% 30%, #26362f, #111a17 85%);
   box-shadow: 0 0 0 2px #a9853c, inset 0 0 50px #000a;
+  touch-action: none;
   user-select: none;
   -webkit-user-select: none;
 }
+
+.holding, .holding :global(*) { cursor: grabbing !important }

@@ -1,5 +1,9 @@
 // The switchboard itself.
 import ./cord_view { CordView, CrossingMark, OverrunMark }
+import ./geometry { Point }
+import ./gesture
+import ./handles_view { HaloView, RingView }
+import ./moves
 import ./panel { board_size }
 import ./panel_view { PanelView }
 import ./play
@@ -9,11 +13,26 @@ pub view BoardView() {
   live outlines = scene.outlines(play.shown)
 
   <div class="cabinet">
-    <svg id="board" viewBox="0 0 {board_size} {board_size}" role="img" aria-label="The switchboard">
+    <svg
+      id="board"
+      class.holding={play.drag is not none}
+      viewBox="0 0 {board_size} {board_size}"
+      role="img"
+      aria-label="The switchboard"
+      on.pointerdown={if event.button == 0 { play.press(event.id, point_of(event)) }}
+      on.pointermove={play.drag_to(event.id, point_of(event))}
+      on.pointerup={play.release(event.id)}
+      on.pointercancel={play.cancel_drag(event.id)}
+      on.dblclick={if play.grip_at(point_of(event)) is some(:body(piece)) { play.flip(piece) }}
+      on.wheel={turn_by_wheel(event)}
+    >
       <Paints/>
       <rect width={board_size} height={board_size} fill="url(#holes)"/>
-      for panel, outline in @outlines key panel {
-        <PanelView panel={panel} outline={outline} cluster={cluster_number(panel)}/>
+      for i, cluster in play.hanging key i {
+        <HaloView cluster={cluster} number={i + 1} outlines={@outlines}/>
+      }
+      for panel in gesture.stacking(play.shown, play.selected) {
+        <PanelView panel={panel} outline={@outlines[panel]} cluster={cluster_number(panel)}/>
       }
       for tangle in play.found key "{tangle}" {
         if tangle is :overrun(_, _) { <OverrunMark site={scene.site_of(tangle, play.shown)}/> }
@@ -29,8 +48,27 @@ pub view BoardView() {
       for tangle in play.found key "{tangle}" {
         if tangle is :crossing(_, _) { <CrossingMark at={scene.site_of(tangle, play.shown).0}/> }
       }
+      if play.selected is some(piece) { <RingView piece={piece}/> }
     </svg>
   </div>
+}
+
+fn point_of(event: PointerEvent) -> Point {
+  scale = F64(board_size) / event.width
+  Point.nearest(event.x * scale, event.y * scale)
+}
+
+// A notch of a mouse's wheel is one step, and a trackpad's small amounts turn a degree at a time.
+// Away from the pieces, the wheel scrolls the page as usual.
+fn turn_by_wheel(event: PointerEvent) {
+  if event.ctrl or event.dy == 0.0 { return }
+  if play.drag is none {
+    play.select((play.grip_at(point_of(event)) else return).piece())
+  }
+
+  event.prevent_default()
+  degrees = (event.dy.abs() / 4.0).ceil().to_int_clamped(1, moves.turn_step)
+  play.nudge(:turn(if event.dy > 0.0 { degrees } else { -degrees }))
 }
 
 fn cluster_number(panel: Size) -> Size {

@@ -66,3 +66,30 @@ pub fn expect_honest_figures(tab: BrowserTab) {
   expect tab.texts(css("#clear-count")) == ["{clear} of {lines.size} clear"]
   expect tab.count(css(".crossing")) == crossings and tab.count(css(".overrun")) == overruns
 }
+
+pub const board = "#board"
+
+// Presses at one point of the board and moves to another, without letting go.
+pub fn pull(tab: BrowserTab, from: Xy, to: Xy) {
+  tab.point_at(css(board), from.0, from.1)
+  tab.pointer_down()
+  tab.point_at(css(board), to.0, to.1)
+}
+
+pub fn pick(tab: BrowserTab, letter: Str) {
+  pull(tab, center(tab, letter), center(tab, letter))
+  tab.pointer_up()
+}
+
+// A pixel is about three of the board's units.
+pub fn is_close(a: Xy, b: Xy) -> Bool { (a.0 - b.0).hypot(a.1 - b.1) < 7.0 }
+
+// The direction of a panel's first corner, in degrees.
+pub fn heading(tab: BrowserTab, letter: Str) -> F64 {
+  (middle, corner) = (center(tab, letter), corners(tab, letter)[0])
+  (corner.1 - middle.1).atan2(corner.0 - middle.0).to_degrees()
+}
+
+pub fn has_turned(tab: BrowserTab, letter: Str, from: F64, by: F64) -> Bool {
+  (heading(tab, letter) - from - by + 180.0).floor_mod(360.0).is_near(180.0, 2.0)
+}

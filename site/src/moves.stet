@@ -18,6 +18,13 @@ pub fn Piece.holds(self, panel: Size) -> Bool {
   }
 }
 
+pub fn Piece.first_panel(self) -> Size {
+  match self {
+    :panel(only) => only
+    :cluster(cluster) => cluster.members[0]
+  }
+}
+
 // The point that the piece turns about.
 pub fn Piece.center(self, board: Board) -> Point {
   match self {

@@ -2,11 +2,16 @@
 import ./chatter
 import ./clusters
 import ./game { Game }
+import ./geometry { Point }
+import ./gesture { Drag, Grip }
+import ./moves { Move, Piece }
 import ./shifts { Shift }
 import ./tangles
 
 pub var shift = Shift.ten_oclock
 pub var game = Game(Shift.ten_oclock.deal())
+pub var selected: Piece? = none
+pub var drag: Drag? = none
 
 // This changes only with the puzzle, so what's worked out from the wiring isn't redone at each
 // move.
@@ -14,6 +19,47 @@ live start = @game.puzzle.start
 pub live hanging = clusters.find(@start)
 live calls = @shift.calls()
 
-pub live shown = @game.board
+// The board as it's drawn and counted, which includes the drag that's under way.
+pub live shown = if @drag is some(drag) and drag.move is some(move) {
+  @game.preview(drag.grip.piece(), move)
+} else {
+  @game.board
+}
+
 pub live found = tangles.find(@shown)
 pub live heard = List.filled_by(@shown.cords.size, i => chatter.listen(@calls[i], i, @found))
+
+pub fn select(piece: Piece?) {
+  if @drag is none { @selected = piece }
+}
+
+pub fn grip_at(point: Point) -> Grip? { gesture.grip_at(point, @shown, @hanging, @selected) }
+
+// A second finger is ignored for as long as the first is holding something.
+pub fn press(pointer: Int, point: Point) {
+  if @drag is some(drag) and drag.pointer != pointer { return }
+  @drag = none
+  grip = grip_at(point)
+  @selected = grip.map(it => it.piece())
+  @drag = grip.map(it => Drag(pointer, it, point, @game.board))
+}
+
+pub fn drag_to(pointer: Int, point: Point) {
+  if edit @drag is some(drag) and drag.pointer == pointer { drag.follow(point) }
+}
+
+pub fn release(pointer: Int) {
+  if @drag?.pointer != pointer { return }
+  finished = @drag.take() else return
+  if finished.move is some(move) { @game.play(finished.grip.piece(), move) }
+}
+
+// Puts back whatever the pointer was holding.
+pub fn cancel_drag(pointer: Int) {
+  if @drag?.pointer == pointer { @drag = none }
+}
+
+pub fn flip(piece: Piece) { @game.play(piece, :flip) }
+
+// Slides or turns the selected piece by one small step.
+pub fn nudge(move: Move) { @game.nudge(@selected else return, move) }
