@@ -1,11 +1,14 @@
+import widgets/tooltips
 import ./board_view { BoardView }
 import ./calls_view { CallsView }
+import ./commands
 import ./meter_view { MeterView }
 import ./play
 import ./shifts
+import ./tools_view { PanelPicker, ToolsView }
 
 view Page() {
-  <main class="exchange dark">
+  <main class="exchange dark" on.keydown={commands.press_key(event)}>
     <div class="desk">
       <header class="masthead">
         <h1><span>"Uncross "</span>"the Switchboard"</h1>
@@ -17,7 +20,12 @@ view Page() {
       </section>
       <div class="score"><MeterView/></div>
     </div>
-    <div class="stage"><BoardView/></div>
+    <div class="stage">
+      <BoardView/>
+      <PanelPicker/>
+      <ToolsView/>
+    </div>
     <div class="listening"><CallsView/></div>
+    <tooltips.Tooltips/>
   </main>
 }

@@ -93,3 +93,10 @@ pub fn heading(tab: BrowserTab, letter: Str) -> F64 {
 pub fn has_turned(tab: BrowserTab, letter: Str, from: F64, by: F64) -> Bool {
   (heading(tab, letter) - from - by + 180.0).floor_mod(360.0).is_near(180.0, 2.0)
 }
+
+// Selects a panel as someone with a keyboard would.
+pub fn focus_panel(tab: BrowserTab, letter: Str) {
+  tab.focus(css("[aria-label=Panels] button", showing: "Panel {letter},"))
+}
+
+pub fn effort(tab: BrowserTab) -> Text { tab.texts(css("#effort")).join("") }

@@ -17,6 +17,10 @@ pub view MeterView() {
       <li><i class="spark"></i>{@crossings.with_noun("crossing", "crossings")}</li>
       <li><i class="scorch"></i>"{@overruns} across a panel"</li>
     </ul>
+    <p id="effort">
+      {play.game.move_count.with_noun("move", "moves")}
+      if play.game.hint_count > 0 { ", {play.game.hint_count.with_noun("hint", "hints")}" }
+    </p>
   </section>
 }
 

@@ -29,6 +29,15 @@ pub live shown = if @drag is some(drag) and drag.move is some(move) {
 pub live found = tangles.find(@shown)
 pub live heard = List.filled_by(@shown.cords.size, i => chatter.listen(@calls[i], i, @found))
 
+pub live is_dragging = @drag is some(drag) and drag.move is not none
+
+// The cluster that's selected, or that the selected panel is in.
+pub live selected_cluster: Piece? = if @selected is some(piece) {
+  @hanging.first_where(it => it.members.has(piece.first_panel())).map(it => Piece.cluster(it))
+} else {
+  none
+}
+
 pub fn select(piece: Piece?) {
   if @drag is none { @selected = piece }
 }
@@ -59,7 +68,19 @@ pub fn cancel_drag(pointer: Int) {
   if @drag?.pointer == pointer { @drag = none }
 }
 
+pub fn let_go() {
+  if @drag.take() is none { @selected = none }
+}
+
 pub fn flip(piece: Piece) { @game.play(piece, :flip) }
 
 // Slides or turns the selected piece by one small step.
 pub fn nudge(move: Move) { @game.nudge(@selected else return, move) }
+
+pub fn undo() { @game.undo() }
+
+pub fn redo() { @game.redo() }
+
+pub fn hint() {
+  if @game.hint() is some(panel) { select(:panel(panel)) }
+}
