@@ -2,6 +2,7 @@
 import ./cord_view { CordView, CrossingMark, OverrunMark }
 import ./geometry { Point }
 import ./gesture
+import ./glide
 import ./handles_view { HaloView, RingView }
 import ./moves
 import ./panel { board_size }
@@ -10,11 +11,10 @@ import ./play
 import ./scene
 
 pub view BoardView() {
-  live outlines = scene.outlines(play.shown)
-
   <div class="cabinet">
     <svg
       id="board"
+      class.gliding={glide.is_gliding}
       class.holding={play.drag is not none}
       viewBox="0 0 {board_size} {board_size}"
       role="img"
@@ -29,10 +29,10 @@ pub view BoardView() {
       <Paints/>
       <rect width={board_size} height={board_size} fill="url(#holes)"/>
       for i, cluster in play.hanging key i {
-        <HaloView cluster={cluster} number={i + 1} outlines={@outlines}/>
+        <HaloView cluster={cluster} number={i + 1} outlines={play.outlines}/>
       }
       for panel in gesture.stacking(play.shown, play.selected) {
-        <PanelView panel={panel} outline={@outlines[panel]} cluster={cluster_number(panel)}/>
+        <PanelView panel={panel} outline={play.outlines[panel]} cluster={cluster_number(panel)}/>
       }
       for tangle in play.found key "{tangle}" {
         if tangle is :overrun(_, _) { <OverrunMark site={scene.site_of(tangle, play.shown)}/> }
@@ -40,8 +40,8 @@ pub view BoardView() {
       for i, cord in play.shown.cords key i {
         <CordView
           cord={i}
-          from={scene.socket(@outlines, cord.from)}
-          to={scene.socket(@outlines, cord.to)}
+          from={scene.socket(play.outlines, cord.from)}
+          to={scene.socket(play.outlines, cord.to)}
           is_clear={play.heard[i] is :clear(_)}
         />
       }

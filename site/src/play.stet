@@ -4,7 +4,9 @@ import ./clusters
 import ./game { Game }
 import ./geometry { Point }
 import ./gesture { Drag, Grip }
+import ./glide
 import ./moves { Move, Piece }
+import ./scene
 import ./shifts { Shift }
 import ./tangles
 
@@ -26,6 +28,7 @@ pub live shown = if @drag is some(drag) and drag.move is some(move) {
   @game.board
 }
 
+pub live outlines = glide.toward(scene.outlines(@shown))
 pub live found = tangles.find(@shown)
 pub live heard = List.filled_by(@shown.cords.size, i => chatter.listen(@calls[i], i, @found))
 
@@ -65,22 +68,34 @@ pub fn release(pointer: Int) {
 
 // Puts back whatever the pointer was holding.
 pub fn cancel_drag(pointer: Int) {
-  if @drag?.pointer == pointer { @drag = none }
+  if @drag?.pointer == pointer { let_go() }
 }
 
+// Gives up the drag, or if there's none, the selection.
 pub fn let_go() {
+  if @is_dragging { glide.start(@outlines) }
   if @drag.take() is none { @selected = none }
 }
 
-pub fn flip(piece: Piece) { @game.play(piece, :flip) }
+pub fn flip(piece: Piece) {
+  glide.start(@outlines)
+  @game.play(piece, :flip)
+}
 
 // Slides or turns the selected piece by one small step.
 pub fn nudge(move: Move) { @game.nudge(@selected else return, move) }
 
-pub fn undo() { @game.undo() }
+pub fn undo() {
+  glide.start(@outlines)
+  @game.undo()
+}
 
-pub fn redo() { @game.redo() }
+pub fn redo() {
+  glide.start(@outlines)
+  @game.redo()
+}
 
 pub fn hint() {
+  glide.start(@outlines)
   if @game.hint() is some(panel) { select(:panel(panel)) }
 }

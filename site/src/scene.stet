@@ -38,6 +38,13 @@ pub fn Outline.socket(self, side: Int) -> Spot {
   @corners[side].toward(@corners[(side + 1) % @corners.size], 0.5)
 }
 
+pub fn Outline.toward(self, other: Outline, part: F64) -> Outline {
+  Outline {
+    center: @center.toward(other.center, part),
+    corners: List.filled_by(@corners.size, i => @corners[i].toward(other.corners[i], part)),
+  }
+}
+
 pub fn Outline.shrunk(self, scale: F64) -> List<Spot> {
   @corners.map(corner => @center.toward(corner, scale))
 }
