@@ -37,15 +37,11 @@ h2 { font-family: var(--font-heading) }
 .masthead h1 span { display: block; font-size: 3rem; font-style: italic; font-weight: 700 }
 .masthead p { margin-top: 0.6rem; color: var(--muted-foreground); font-size: 0.9rem }
 
-.briefing h2 { color: inherit; font-size: 1.3rem }
-.briefing small { margin-right: 0.3rem; color: var(--brass); font-size: inherit; font-weight: 400 }
-.briefing p { margin-top: 0.3rem; font-size: 0.92rem }
-
 @media (max-width: 1020px) {
   .exchange { grid-template-columns: minmax(0, 42rem); align-content: start; gap: 0.75rem; padding: 0.75rem 0.5rem }
   .desk { display: contents }
   .masthead h1, .masthead h1 span { display: inline; font-size: 1.4rem }
   .masthead p { display: none }
-  .briefing { order: 1 }
+  .guidance { order: 1 }
   .listening { order: 2; contain: none }
 }

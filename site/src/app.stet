@@ -1,10 +1,10 @@
+import widgets/dialog
 import widgets/tooltips
 import ./board_view { BoardView }
+import ./briefing_view { BriefingView, ShiftPicker }
 import ./calls_view { CallsView }
 import ./commands
 import ./meter_view { MeterView }
-import ./play
-import ./shifts
 import ./tools_view { PanelPicker, ToolsView }
 
 view Page() {
@@ -14,11 +14,9 @@ view Page() {
         <h1><span>"Uncross "</span>"the Switchboard"</h1>
         <p>"The night operator has left it in knots, and no call may be unplugged."</p>
       </header>
-      <section class="briefing">
-        <h2><small>"{play.shift.time} "</small>{play.shift.title}</h2>
-        <p>{shifts.advice(play.shift)}</p>
-      </section>
-      <div class="score"><MeterView/></div>
+      <ShiftPicker/>
+      <MeterView/>
+      <div class="guidance"><BriefingView/></div>
     </div>
     <div class="stage">
       <BoardView/>
@@ -26,6 +24,7 @@ view Page() {
       <ToolsView/>
     </div>
     <div class="listening"><CallsView/></div>
+    <dialog.ConfirmDialog/>
     <tooltips.Tooltips/>
   </main>
 }

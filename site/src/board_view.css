@@ -1,6 +1,5 @@
 .cabinet {
   position: relative;
-  overflow: hidden;
   padding: 1.6%;
   border-radius: 14px;
   background: linear-gradient(135deg, #6b4226, #3d2414 45%, #55331c 70%, #2e1a0e);
@@ -24,3 +23,33 @@ svg {
 /* These are drawn where the panels are going, so they wait for the panels to get there. */
 svg :global(.crossing), svg :global(.overrun), svg :global(.ring) { transition: opacity 0.15s }
 .gliding :global(.crossing), .gliding :global(.overrun), .gliding :global(.ring) { opacity: 0; transition: none }
+
+.cabinet { transition: box-shadow 0.8s }
+.won { box-shadow: inset 0 1px 0 #ffffff30, 0 0 70px #ffcf6659 }
+
+/* The plaque is announced in the middle, and then goes up to the frame, out of the way. */
+.plaque {
+  position: absolute;
+  top: -0.6em;
+  left: 50%;
+  margin: 0;
+  padding: 0.15em 1em;
+  border-radius: 0.3em;
+  background: linear-gradient(#f6dd94, #c4983f);
+  box-shadow: 0 3px 14px #000b;
+  color: #2a1c08;
+  font: italic 700 clamp(0.8rem, 3vw, 1.1rem) var(--font-heading);
+  white-space: nowrap;
+  translate: -50% 0;
+  pointer-events: none;
+  animation: announce 2.2s ease-in-out;
+}
+
+@keyframes announce {
+  0% { top: 47%; scale: 1.6; opacity: 0 }
+  15%, 70% { top: 47%; scale: 2.3; opacity: 1 }
+}
+
+@media (prefers-reduced-motion: reduce) {
+  .plaque { animation: none }
+}

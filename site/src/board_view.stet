@@ -11,7 +11,7 @@ import ./play
 import ./scene
 
 pub view BoardView() {
-  <div class="cabinet">
+  <div class="cabinet" class.won={play.is_won}>
     <svg
       id="board"
       class.gliding={glide.is_gliding}
@@ -50,6 +50,7 @@ pub view BoardView() {
       }
       if play.selected is some(piece) { <RingView piece={piece}/> }
     </svg>
+    if play.is_won { <p class="plaque" role="status">"All lines clear"</p> }
   </div>
 }
 

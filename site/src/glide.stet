@@ -26,6 +26,11 @@ pub action start(drawn: List<Outline>) {
   }
 }
 
+pub fn finish() {
+  start.stop()
+  @progress = 1.0
+}
+
 // The outlines to draw, on the way to these.
 pub fn toward(goal: [Outline]) -> List<Outline> {
   if not @is_gliding { return goal }

@@ -1,5 +1,5 @@
 // Reads the drawing back from the page, and judges it without any of the game's own geometry.
-import test_tabs { BrowserTab, css }
+import test_tabs { BrowserTab, css, wait }
 
 pub type Xy = (F64, F64)
 
@@ -100,3 +100,12 @@ pub fn focus_panel(tab: BrowserTab, letter: Str) {
 }
 
 pub fn effort(tab: BrowserTab) -> Text { tab.texts(css("#effort")).join("") }
+
+pub fn tangle_count(tab: BrowserTab) -> Int {
+  tab.texts(css("#tangle-count strong"))[0].to_int() else panic("the count isn't a number")
+}
+
+pub fn win_by_hints(tab: BrowserTab) {
+  while tab.is_enabled("Hint") { tab.click("Hint") }
+  wait(1s)
+}

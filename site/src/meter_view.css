@@ -1,4 +1,4 @@
-.meter { display: grid; grid-template-columns: 6.6rem 1fr; align-items: center; gap: 0.1rem 0.9rem }
+.meter { display: grid; grid-template-columns: 6.3rem 1fr; align-items: center; gap: 0.1rem 0.8rem }
 svg { grid-area: 1 / 1 / span 2; width: 100% }
 .dial { fill: #efe2c2; stroke: #b98f3c; stroke-width: 6; stroke-linejoin: round; transition: fill 0.4s }
 .clear .dial { fill: #dcf5c9 }
@@ -11,7 +11,7 @@ circle { fill: #b98f3c; stroke: #20160d; stroke-width: 2 }
 
 p { margin: 0; font: 1.1rem/1 var(--font-heading); white-space: nowrap }
 #tangle-count { grid-area: 1 / 2 }
-#effort { grid-area: 3 / 1; color: var(--muted-foreground); font: 0.82rem var(--font-sans); text-align: center }
+#effort { grid-area: 3 / 1; color: var(--muted-foreground); font: 0.78rem var(--font-sans); text-align: center }
 strong { color: #ff8a6e; font-size: 2.2rem; font-variant-numeric: lining-nums tabular-nums }
 .clear strong { color: #8fe3a2 }
 ul { grid-area: 2 / 2 / span 2; margin: 0; padding: 0; color: var(--muted-foreground); font-size: 0.82rem; list-style: none }

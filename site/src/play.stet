@@ -34,11 +34,25 @@ pub live heard = List.filled_by(@shown.cords.size, i => chatter.listen(@calls[i]
 
 pub live is_dragging = @drag is some(drag) and drag.move is not none
 
+// A win waits for the hand to let go.
+pub live is_won = not @is_dragging and @game.is_won()
+pub live is_untouched = @game.move_count == 0 and @game.hint_count == 0
+
 // The cluster that's selected, or that the selected panel is in.
 pub live selected_cluster: Piece? = if @selected is some(piece) {
   @hanging.first_where(it => it.members.has(piece.first_panel())).map(it => Piece.cluster(it))
 } else {
   none
+}
+
+pub fn open(shift: Shift) {
+  glide.finish()
+  (@shift, @game, @selected, @drag) = (shift, Game(shift.deal()), none, none)
+}
+
+pub fn restart() {
+  glide.start(@outlines)
+  (@game, @selected, @drag) = (Game(@game.puzzle), none, none)
 }
 
 pub fn select(piece: Piece?) {

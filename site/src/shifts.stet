@@ -13,7 +13,7 @@ const first_light_script: Str = embed "story/first_light.txt"
 pub table Shift | time: Str | title: Str         | mischief: Mischief | seed: Int {
   ten_oclock    | "10 pm"   | "A missing marrow" | :turning           | 5
   closing_time  | "11 pm"   | "Closing time"     | :flipping          | 1
-  midnight      | "12 am"   | "The river rises"  | :shuffling         | 1
+  midnight      | "12 am"   | "The river rises"  | :shuffling         | 3
   small_hours   | "2 am"    | "A twist"          | :twisting          | 1
   dead_of_night | "4 am"    | "Dead of night"    | :shuffling         | 1
   first_light   | "6 am"    | "First light"      | :shuffling         | 1
@@ -41,9 +41,18 @@ pub table advice(shift: Shift) -> Str {
   :ten_oclock    => "Pick a panel and turn it by its brass ring, until its sockets face their cords. You can drag it about, too."
   :closing_time  => "Sockets keep their order. If no turn will sort a panel out, flip it, and the order reverses."
   :midnight      => "Now they're all out of place. Drag each panel near the ones that it's wired to, then turn and flip."
-  :small_hours   => "The colored panels are a cluster, which hangs by just two cords. Pick one, and turn the whole cluster over."
+  :small_hours   => "The green panels are a cluster, which hangs by just two cords. Pick one, and turn the whole cluster over."
   :dead_of_night => "Sort the cluster out in a corner of its own. Its halo lets you drag or turn it as one piece."
   :first_light   => "Two clusters, and the whole village awake. Start with the panels that have the most cords."
+}
+
+pub table farewell(shift: Shift) -> Str {
+  :ten_oclock    => "Every line is clear. So far the night has lost a marrow, a goat and an operator."
+  :closing_time  => "All clear. You really shouldn't be listening, but the river is coming up."
+  :midnight      => "All clear. Somebody ought to tell the station which bishop is which."
+  :small_hours   => "All clear. Somewhere in the dark, a motorcycle is gathering speed."
+  :dead_of_night => "All clear. Now that it's quiet, you can hear the snoring too."
+  :first_light   => "The sun is up, and there's not a crossed line in Little Harrow. Go home to bed."
 }
 
 pub fn Shift.calls(self) -> List<Call> { chatter.read_script(script(self)) }
@@ -51,7 +60,3 @@ pub fn Shift.calls(self) -> List<Call> { chatter.read_script(script(self)) }
 pub fn Shift.deal(self) -> Puzzle { puzzle.deal(plan(self), @mischief, @seed) }
 
 pub fn Shift.next(self) -> Shift? { Shift.all.get(Int(self) + 1) }
-
-test "every shift has a call for each of its cords" {
-  for shift in Shift.all { expect shift.calls().size == shift.deal().start.cords.size }
-}

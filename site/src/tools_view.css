@@ -1,4 +1,4 @@
-.tools { display: flex; flex-wrap: wrap; justify-content: space-between; gap: 0.5rem }
+.tools { position: relative; display: flex; flex-wrap: wrap; justify-content: space-between; gap: 0.5rem }
 .tools div { display: flex; gap: 0.4rem }
 
 .tools button {

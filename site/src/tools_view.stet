@@ -9,7 +9,7 @@ pub view ToolsView() {
     <div role="group" aria-label="Moves">
       <Tool command={:turn_left} icon={icons.rotate_ccw}/>
       <Tool command={:turn_right} icon={icons.rotate_cw}/>
-      <Tool command={:flip} icon={icons.flip_horizontal_2} caption="Flip"/>
+      <Tool command={:flip} icon={icons.flip_vertical_2} caption="Flip"/>
       if not play.hanging.is_empty() {
         <Tool command={:turn_over} icon={icons.boxes} caption="Turn over cluster"/>
       }

@@ -10,7 +10,7 @@ Vicarage: So that's who made the knots.
 Police: We've found Boudicca, sir. She's in the goat.
 Col. Pike: Did she suffer?
 
-Lady Maud: You may enter my cucumber, under both our names.
+Lady Maud: Show my cucumbers instead, under both our names.
 Col. Pike: Maud. I hardly know what to say.
 
 Vicarage: About the rope. I can explain.
