@@ -15,7 +15,7 @@ nav button {
   padding: 0.4rem 0 0.25rem;
   border-radius: 5px;
   color: var(--muted-foreground);
-  font-size: 0.68rem;
+  font-size: 0.64rem;
   white-space: nowrap;
 }
 
@@ -38,3 +38,6 @@ h2 { color: inherit; font-size: 1.3rem }
 p { margin: 0.3rem 0 0.7rem; font-size: 0.92rem }
 .row { --gap: 0.4rem }
 .row .ghost { padding-inline: 0.5rem }
+.dealer { display: grid; grid-template-columns: repeat(3, 1fr); gap: 0.3rem; width: 100% }
+.dealer small { grid-column: 1 / -1; color: var(--muted-foreground) }
+.dealer button { padding-inline: 0 }

@@ -1,37 +1,51 @@
 // Which shift this is, what to do in it, and where to go when it's done.
 import icons { Icon }
 import widgets/dialog
+import ./jobs { Traffic }
 import ./play
 import ./shifts { Shift }
 
 pub view ShiftPicker() {
   <nav aria-label="Shifts">
     for shift in Shift.all {
-      <button
-        class="plain"
-        aria-current={shift == play.shift}
-        data-tip={shift.title}
-        on.click={if shift != play.shift { play.open(shift) }}
-      >
-        <i></i>
-        {shift.time}
-      </button>
+      <Lamp
+        label={shift.time}
+        tip={shift.title}
+        is_current={play.job == :shift(shift)}
+        on.choose={play.open(:shift(shift))}
+      />
     }
+    <Lamp
+      label="Extra"
+      tip="Overtime, with random boards"
+      is_current={play.job is :overtime(_, _)}
+      on.choose={play.deal_overtime(:quiet)}
+    />
   </nav>
+}
+
+view Lamp(label: Str, tip: Str, is_current: Bool, on.choose) {
+  <button
+    class="plain"
+    aria-current={is_current}
+    data-tip={tip}
+    on.click={if not is_current { on.choose() }}
+  >
+    <i></i>
+    {label}
+  </button>
 }
 
 pub view BriefingView() {
   <section class="briefing" class.won={play.is_won}>
-    <h2>{play.shift.title}</h2>
+    <h2>{play.job.title()}</h2>
     <p>
-      if play.is_won { {shifts.farewell(play.shift)} } else { {shifts.advice(play.shift)} }
+      {if play.is_won { play.job.farewell() } else { play.job.advice() }}
     </p>
     <div class="row">
-      if play.is_won and play.shift.next() is some(next) {
-        <button class="primary" autofocus on.click={play.open(next)}>
-          "On to {next.time}"
-          <Icon name={icons.arrow_right}/>
-        </button>
+      match play.job {
+        :shift(shift) => if play.is_won { <Onward from={shift}/> }
+        :overtime(_, _) => <Dealer/>
       }
       <button class="ghost" disabled={play.is_untouched} on.click={start_over()}>
         <Icon name={icons.refresh_ccw}/>
@@ -41,12 +55,42 @@ pub view BriefingView() {
   </section>
 }
 
+view Onward(from: Shift) {
+  <button
+    class="primary"
+    autofocus
+    on.click={
+      if from.next() is some(next) { play.open(:shift(next)) } else { play.deal_overtime(:quiet) }
+    }
+  >
+    if from.next() is some(next) { "On to {next.time}" } else { "Work overtime" }
+    <Icon name={icons.arrow_right}/>
+  </button>
+}
+
+view Dealer() {
+  <div class="dealer" role="group" aria-label="Deal a new board">
+    <small>"Deal a new board"</small>
+    for traffic in Traffic.all {
+      <button on.click={deal(traffic)}>{traffic.label}</button>
+    }
+  </div>
+}
+
 action start_over() {
   skip if running
 
-  detail = "The panels go back to how you found them, and this can't be undone."
-  if play.is_won
-      or await dialog.confirm("Start this board over?", detail: detail, accept: "Yes, start over") {
-    play.restart()
-  }
+  if await may_abandon("Start this board over?", "Yes, start over") { play.restart() }
+}
+
+action deal(traffic: Traffic) {
+  skip if running
+
+  if await may_abandon("Give up this board?", "Yes, deal another") { play.deal_overtime(traffic) }
+}
+
+// This asks only if there's unfinished work to lose.
+fn may_abandon(question: Str, yes: Str) -> Bool {
+  if play.is_won or play.is_untouched { return true }
+  await dialog.confirm(question, detail: "Your moves on it will be lost.", accept: yes)
 }

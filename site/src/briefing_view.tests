@@ -95,3 +95,19 @@ test "the shift can be changed in the middle of a flip" {
   expect tab.count(css(".panel")) == 12
   expect_honest_figures(tab)
 }
+
+test "overtime deals new boards of three sizes, and asks before it throws work away" {
+  tab = open_tab("/")
+  tab.click("Extra")
+  first = corners(tab, "A")
+  tab.click("Quiet")
+  expect tab.count(css(".panel")) == 6 and corners(tab, "A") != first
+  tab.click("Busy")
+  expect tab.count(css(".panel")) == 8 and tab.is_visible("Busy overtime")
+  tab.click("Hint")
+  tab.click("Frantic")
+  expect tab.count(css(".panel")) == 8
+  tab.click("Yes, deal another")
+  expect tab.count(css(".panel")) == 12 and tab.count(css(".call")) == 18
+  expect_honest_figures(tab)
+}

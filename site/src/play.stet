@@ -5,13 +5,15 @@ import ./game { Game }
 import ./geometry { Point }
 import ./gesture { Drag, Grip }
 import ./glide
+import ./jobs { Job, Traffic }
 import ./moves { Move, Piece }
 import ./scene
-import ./shifts { Shift }
 import ./tangles
 
-pub var shift = Shift.ten_oclock
-pub var game = Game(Shift.ten_oclock.deal())
+const first_job = Job.shift(:ten_oclock)
+
+pub var job = first_job
+pub var game = Game(first_job.deal())
 pub var selected: Piece? = none
 pub var drag: Drag? = none
 
@@ -19,7 +21,7 @@ pub var drag: Drag? = none
 // move.
 live start = @game.puzzle.start
 pub live hanging = clusters.find(@start)
-live calls = @shift.calls()
+live calls = @job.calls()
 
 // The board as it's drawn and counted, which includes the drag that's under way.
 pub live shown = if @drag is some(drag) and drag.move is some(move) {
@@ -45,10 +47,12 @@ pub live selected_cluster: Piece? = if @selected is some(piece) {
   none
 }
 
-pub fn open(shift: Shift) {
+pub fn open(job: Job) {
   glide.finish()
-  (@shift, @game, @selected, @drag) = (shift, Game(shift.deal()), none, none)
+  (@job, @game, @selected, @drag) = (job, Game(job.deal()), none, none)
 }
+
+pub fn deal_overtime(traffic: Traffic) { open(:overtime(traffic, u32.wrap(Random.below(1 << 32)))) }
 
 pub fn restart() {
   glide.start(@outlines)
