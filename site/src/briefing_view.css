@@ -31,6 +31,7 @@ i {
 }
 
 [aria-current=true] i { background: radial-gradient(circle at 35% 30%, #fff3c4, #f0a020); box-shadow: 0 0 10px #f0a020 }
+.cleared i { background: radial-gradient(circle at 35% 30%, #e3ffe6, #2fb45e); box-shadow: 0 0 10px #2fb45e }
 
 .briefing { padding: 0.8rem 0.9rem; border: 1px solid #4b3820; border-radius: 8px; transition: background-color 0.5s }
 .briefing.won { border-color: #5da874; background: #1b3324 }
@@ -41,3 +42,4 @@ p { margin: 0.3rem 0 0.7rem; font-size: 0.92rem }
 .dealer { display: grid; grid-template-columns: repeat(3, 1fr); gap: 0.3rem; width: 100% }
 .dealer small { grid-column: 1 / -1; color: var(--muted-foreground) }
 .dealer button { padding-inline: 0 }
+#best { color: var(--brass); font-size: 0.82rem }

@@ -12,6 +12,7 @@ pub view ShiftPicker() {
         label={shift.time}
         tip={shift.title}
         is_current={play.job == :shift(shift)}
+        is_cleared={play.logbook.entry(:shift(shift))?.is_cleared else false}
         on.choose={play.open(:shift(shift))}
       />
     }
@@ -19,16 +20,17 @@ pub view ShiftPicker() {
       label="Extra"
       tip="Overtime, with random boards"
       is_current={play.job is :overtime(_, _)}
-      on.choose={play.deal_overtime(:quiet)}
+      on.choose={play.open_overtime()}
     />
   </nav>
 }
 
-view Lamp(label: Str, tip: Str, is_current: Bool, on.choose) {
+view Lamp(label: Str, tip: Str, is_current: Bool, is_cleared: Bool = false, on.choose) {
   <button
     class="plain"
     aria-current={is_current}
-    data-tip={tip}
+    class.cleared={is_cleared}
+    data-tip={if is_cleared { "{tip} (cleared)" } else { tip }}
     on.click={if not is_current { on.choose() }}
   >
     <i></i>
@@ -42,6 +44,9 @@ pub view BriefingView() {
     <p>
       {if play.is_won { play.job.farewell() } else { play.job.advice() }}
     </p>
+    if play.logbook.entry(play.job)?.best is some(best) {
+      <p id="best">"Your best is {best.with_noun("move", "moves")}, with no hints."</p>
+    }
     <div class="row">
       match play.job {
         :shift(shift) => if play.is_won { <Onward from={shift}/> }
@@ -60,7 +65,7 @@ view Onward(from: Shift) {
     class="primary"
     autofocus
     on.click={
-      if from.next() is some(next) { play.open(:shift(next)) } else { play.deal_overtime(:quiet) }
+      if from.next() is some(next) { play.open(:shift(next)) } else { play.open_overtime() }
     }
   >
     if from.next() is some(next) { "On to {next.time}" } else { "Work overtime" }

@@ -22,9 +22,10 @@ test "the first shift is won by turning alone, and leads to the second" {
   tab = open_tab("/")
   expect not tab.is_visible("All lines clear")
 
-  // A panel's best angle depends on its neighbors' angles, so this takes two rounds.
-  for letter in ["A", "B", "C", "D", "A", "B", "C", "D"] { turn_to_best(tab, letter) }
-  expect tab.is_visible("All lines clear") and effort(tab) == "8 moves"
+  // A panel's best angle depends on its neighbors' angles, so the first one needs a second go.
+  for letter in ["A", "B", "C", "D", "A"] { turn_to_best(tab, letter) }
+  expect tab.is_visible("All lines clear") and effort(tab) == "5 moves"
+  expect tab.texts(css("#best")) == ["Your best is 5 moves, with no hints."]
   expect_honest_figures(tab)
   tab.click("On to 11 pm")
   expect tab.is_visible("Closing time") and not tab.is_visible("All lines clear")

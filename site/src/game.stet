@@ -1,4 +1,5 @@
 // A puzzle while it's being played, with its score and its history.
+import json { Json }
 import extra/undo { History }
 import ./board { Board, is_wired_alike }
 import ./moves { Move, Piece }
@@ -7,6 +8,10 @@ import ./puzzle { Puzzle }
 import ./tangles
 
 data Snapshot { poses: List<Pose>, move_count: Size }
+
+// How a game was left. It has no cords in it, so no saved data can rewire a board.
+pub data Standing { poses: List<Pose>, move_count: Size, hint_count: Size }
+Standing is Json
 
 pub type Game {
   pub readonly puzzle: Puzzle,
@@ -21,6 +26,18 @@ pub type Game {
   claim is_wired_alike(@board, @puzzle.start)
 
 pub fn Game.new(take puzzle: Puzzle) -> Game { Game { board: copy puzzle.start, puzzle } }
+
+// A standing for some other number of panels is ignored.
+pub fn Game.resume(take puzzle: Puzzle, standing: Standing) -> Game {
+  if standing.poses.size != puzzle.start.panels.size { return Game(puzzle) }
+  var board = copy puzzle.start
+  board.arrange(standing.poses)
+  Game { puzzle, board, move_count: standing.move_count, hint_count: standing.hint_count }
+}
+
+pub fn Game.standing(self) -> Standing {
+  Standing { poses: @board.poses(), move_count: @move_count, hint_count: @hint_count }
+}
 
 // Any clear layout wins, and not only the one that the puzzle was made from.
 pub fn Game.is_won(self) -> Bool {

@@ -1,4 +1,5 @@
 // A job is a board to clear: one of the night's shifts, or a random one for overtime.
+import json { Json }
 import random
 import ./chatter { Call }
 import ./puzzle { Puzzle }
@@ -13,7 +14,10 @@ pub table Traffic | label: Str | like: Shift {
   frantic         | "Frantic"  | :first_light
 }
 
+Traffic is Json
+
 pub type Job = shift(Shift) | overtime(traffic: Traffic, seed: u32)
+Job is Json
 
 pub fn Job.deal(self) -> Puzzle {
   match self {

@@ -1,4 +1,5 @@
 // The game that's on the page.
+import storage
 import ./chatter
 import ./clusters
 import ./game { Game }
@@ -6,14 +7,16 @@ import ./geometry { Point }
 import ./gesture { Drag, Grip }
 import ./glide
 import ./jobs { Job, Traffic }
+import ./logbook { Logbook }
 import ./moves { Move, Piece }
 import ./scene
 import ./tangles
 
-const first_job = Job.shift(:ten_oclock)
+live saved = storage.slot("logbook", Logbook {})
+pub live logbook = @saved.value
 
-pub var job = first_job
-pub var game = Game(first_job.deal())
+pub var job = @saved.value.current
+pub var game = resume(@job, @saved.value)
 pub var selected: Piece? = none
 pub var drag: Drag? = none
 
@@ -47,16 +50,47 @@ pub live selected_cluster: Piece? = if @selected is some(piece) {
   none
 }
 
+fn resume(job: Job, book: Logbook) -> Game {
+  if book.entry(job) is some(entry) {
+    Game.resume(job.deal(), entry.standing)
+  } else {
+    Game(job.deal())
+  }
+}
+
+// Every change to the game goes through here, so that each one is saved.
+fn change(make_change: fn(edit Game)) {
+  make_change(edit @game)
+  save()
+}
+
+// The same, for a change that would look like a jump unless it were animated.
+fn change_smoothly(make_change: fn(edit Game)) {
+  glide.start(@outlines)
+  change(make_change)
+}
+
+fn save() {
+  (current, standing, is_clear) = (@job, @game.standing(), @game.is_won())
+  @saved.change(it => it.write(current, standing, is_clear))
+}
+
 pub fn open(job: Job) {
   glide.finish()
-  (@job, @game, @selected, @drag) = (job, Game(job.deal()), none, none)
+  (@job, @game, @selected, @drag) = (job, resume(job, @logbook), none, none)
+  save()
+}
+
+// Goes back to the last overtime board, if there was one.
+pub fn open_overtime() {
+  if @logbook.overtime() is some(last) { open(last) } else { deal_overtime(:quiet) }
 }
 
 pub fn deal_overtime(traffic: Traffic) { open(:overtime(traffic, u32.wrap(Random.below(1 << 32)))) }
 
 pub fn restart() {
-  glide.start(@outlines)
-  (@game, @selected, @drag) = (Game(@game.puzzle), none, none)
+  change_smoothly(it => it = Game(it.puzzle))
+  (@selected, @drag) = (none, none)
 }
 
 pub fn select(piece: Piece?) {
@@ -81,7 +115,7 @@ pub fn drag_to(pointer: Int, point: Point) {
 pub fn release(pointer: Int) {
   if @drag?.pointer != pointer { return }
   finished = @drag.take() else return
-  if finished.move is some(move) { @game.play(finished.grip.piece(), move) }
+  if finished.move is some(move) { change(it => it.play(finished.grip.piece(), move)) }
 }
 
 // Puts back whatever the pointer was holding.
@@ -95,25 +129,20 @@ pub fn let_go() {
   if @drag.take() is none { @selected = none }
 }
 
-pub fn flip(piece: Piece) {
-  glide.start(@outlines)
-  @game.play(piece, :flip)
-}
+pub fn flip(piece: Piece) { change_smoothly(it => it.play(piece, :flip)) }
 
 // Slides or turns the selected piece by one small step.
-pub fn nudge(move: Move) { @game.nudge(@selected else return, move) }
-
-pub fn undo() {
-  glide.start(@outlines)
-  @game.undo()
+pub fn nudge(move: Move) {
+  piece = @selected else return
+  change(it => it.nudge(piece, move))
 }
 
-pub fn redo() {
-  glide.start(@outlines)
-  @game.redo()
-}
+pub fn undo() { change_smoothly(it => it.undo()) }
+
+pub fn redo() { change_smoothly(it => it.redo()) }
 
 pub fn hint() {
-  glide.start(@outlines)
-  if @game.hint() is some(panel) { select(:panel(panel)) }
+  var restored: Size? = none
+  change_smoothly(it => restored = it.hint())
+  if restored is some(panel) { select(:panel(panel)) }
 }

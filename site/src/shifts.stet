@@ -1,4 +1,5 @@
 // The boards of one night, from the easiest to the hardest.
+import json { Json }
 import ./chatter { Call }
 import ./puzzle { Mischief, Puzzle }
 import ./sketch { Plan }
@@ -18,6 +19,8 @@ pub table Shift | time: Str | title: Str         | mischief: Mischief | seed: In
   dead_of_night | "4 am"    | "Dead of night"    | :shuffling         | 1
   first_light   | "6 am"    | "First light"      | :shuffling         | 1
 }
+
+Shift is Json
 
 pub table plan(shift: Shift) -> Plan {
   :ten_oclock    => Plan { panels: 4, cords: 5 }
