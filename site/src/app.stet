@@ -2,7 +2,7 @@ import widgets/dialog
 import widgets/tooltips
 import ./board_view { BoardView }
 import ./briefing_view { BriefingView, ShiftPicker }
-import ./calls_view { CallsView }
+import ./calls_view { CallsView, Earpiece }
 import ./commands
 import ./meter_view { MeterView }
 import ./tools_view { PanelPicker, ToolsView }
@@ -22,6 +22,7 @@ view Page() {
       <BoardView/>
       <PanelPicker/>
       <ToolsView/>
+      <Earpiece/>
     </div>
     <div class="listening"><CallsView/></div>
     <dialog.ConfirmDialog/>

@@ -20,6 +20,8 @@ svg {
 
 .holding, .holding :global(*) { cursor: grabbing !important }
 
+.tracing :global(.cord:not(.picked)) { opacity: 0.3 }
+
 /* These are drawn where the panels are going, so they wait for the panels to get there. */
 svg :global(.crossing), svg :global(.overrun), svg :global(.ring) { transition: opacity 0.15s }
 .gliding :global(.crossing), .gliding :global(.overrun), .gliding :global(.ring) { opacity: 0; transition: none }

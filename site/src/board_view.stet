@@ -4,6 +4,7 @@ import ./geometry { Point }
 import ./gesture
 import ./glide
 import ./handles_view { HaloView, RingView }
+import ./listening
 import ./moves
 import ./panel { board_size }
 import ./panel_view { PanelView }
@@ -15,6 +16,7 @@ pub view BoardView() {
     <svg
       id="board"
       class.gliding={glide.is_gliding}
+      class.tracing={listening.traced is not none}
       class.holding={play.drag is not none}
       viewBox="0 0 {board_size} {board_size}"
       role="img"
@@ -43,6 +45,7 @@ pub view BoardView() {
           from={scene.socket(play.outlines, cord.from)}
           to={scene.socket(play.outlines, cord.to)}
           is_clear={play.heard[i] is :clear(_)}
+          is_picked_out={listening.is_picked_out(i)}
         />
       }
       for tangle in play.found key "{tangle}" {

@@ -7,7 +7,6 @@ ol {
   position: relative;
   display: grid;
   align-content: start;
-  gap: 0.45rem;
   margin: 0;
   padding: 0;
   overflow-y: auto;
@@ -15,9 +14,10 @@ ol {
   scrollbar-width: thin;
 }
 
+li { margin: 0; padding-bottom: 0.45rem }
+
 /* A tangled call is a dark slot, and a clear one is a slip of paper. */
 .call {
-  margin: 0;
   padding: 0.45rem 0.7rem 0.5rem;
   border-left: 6px solid hsl(var(--hue) 26% 45%);
   border-radius: 4px;
@@ -40,8 +40,16 @@ h3 {
 }
 
 .clear h3 { color: #6f5428 }
-.ends { white-space: nowrap }
+.ends { align-self: start; padding: 0 0.3rem; border-radius: 3px; white-space: nowrap }
+.picked .ends { background: var(--brass); color: #2a1c08 }
 .call p { margin: 0; font: 0.93rem/1.3 var(--font-heading) }
 .call .reply { padding-left: 0.9rem; font-style: italic }
 .call div { filter: blur(1.1px); opacity: 0.5; transition: filter 0.4s, opacity 0.4s }
 .clear div { filter: none; opacity: 1 }
+
+/* Where the list is beside the board, the earpiece is only for screen readers. */
+@media (min-width: 1021px) {
+  .earpiece { position: absolute; width: 1px; height: 1px; overflow: hidden; clip-path: inset(50%) }
+}
+
+.earpiece:empty { position: absolute }

@@ -73,7 +73,7 @@ test "hints clear the board, and a call can be read only once its cord is clear"
   }
 
   expect tab.texts(css("#tangle-count")) == ["0 tangles"]
-  expect tab.texts(css(".call:first-child p"))
+  expect tab.texts(css("#call-0 p"))
     == ["Constable, my prize marrow has been kidnapped.", "When did you last speak to it, sir?"]
   expect tab.is_visible("Panel A, 0 cords tangled")
 }

@@ -4,10 +4,16 @@ import ./scene { Spot, points }
 
 const plug_length = 42.0
 
-pub view CordView(cord: Size, from: Spot, to: Spot, is_clear: Bool) {
+pub view CordView(cord: Size, from: Spot, to: Spot, is_clear: Bool, is_picked_out: Bool) {
   line = points([from, to])
 
-  <g class="cord" class.clear={is_clear} data-cord={cord} style.--hue={names.cord_hue(cord)}>
+  <g
+    class="cord"
+    class.clear={is_clear}
+    class.picked={is_picked_out}
+    data-cord={cord}
+    style.--hue={names.cord_hue(cord)}
+  >
     <polyline class="glow" points={line}/>
     <polyline class="casing" points={line}/>
     <polyline class="cloth" points={line}/>

@@ -56,7 +56,7 @@ pub fn expect_honest_figures(tab: BrowserTab) {
     is_clear = crossed + overrun == 0
     if is_clear { clear += 1 }
     expect (tab.count(css("[data-cord=\"{i}\"].clear")) == 1) == is_clear
-    expect (tab.count(css(".call:nth-child({i + 1}).clear")) == 1) == is_clear
+    expect (tab.count(css("#call-{i} .clear")) == 1) == is_clear
   }
 
   crossings /= 2

@@ -7,6 +7,7 @@ import ./geometry { Point }
 import ./gesture { Drag, Grip }
 import ./glide
 import ./jobs { Job, Traffic }
+import ./listening
 import ./logbook { Logbook }
 import ./moves { Move, Piece }
 import ./scene
@@ -60,7 +61,9 @@ fn resume(job: Job, book: Logbook) -> Game {
 
 // Every change to the game goes through here, so that each one is saved.
 fn change(make_change: fn(edit Game)) {
+  before = tangles.find(@game.board)
   make_change(edit @game)
+  listening.notice(before, tangles.find(@game.board))
   save()
 }
 
@@ -77,6 +80,7 @@ fn save() {
 
 pub fn open(job: Job) {
   glide.finish()
+  listening.forget()
   (@job, @game, @selected, @drag) = (job, resume(job, @logbook), none, none)
   save()
 }

@@ -1,0 +1,35 @@
+// Ties the calls to their cords: which are picked out, and which has just come clear.
+import ./play
+import ./tangles { Tangle }
+
+// The call that the pointer is over, in the list.
+pub var traced: Size? = none
+
+// The last call that a move cleared, on this board.
+var latest: Size? = none
+
+pub live newest = if @latest is some(cord) and play.heard.get(cord) is some(:clear(_)) {
+  @latest
+} else {
+  none
+}
+
+pub fn trace_cord(cord: Size?) { @traced = cord }
+
+pub fn is_picked_out(cord: Size) -> Bool {
+  if @traced is some(traced) { return cord == traced }
+  piece = play.selected else return false
+  ends = play.shown.cords[cord]
+  piece.holds(ends.from.panel) or piece.holds(ends.to.panel)
+}
+
+// Takes the tangles from before and after a move.
+pub fn notice(before: [Tangle], after: [Tangle]) {
+  for cord in reverse 0..play.shown.cords.size {
+    if before.any(it => it.involves(cord)) and not after.any(it => it.involves(cord)) {
+      @latest = cord
+    }
+  }
+}
+
+pub fn forget() { (@traced, @latest) = (none, none) }
