@@ -28,6 +28,7 @@ body { background: radial-gradient(ellipse at 50% 0, #382619, #17110d 75%) no-re
 h2 { font-family: var(--font-heading) }
 
 .desk { display: flex; flex-direction: column; gap: 1.2rem }
+.extras { margin-top: auto }
 .stage { display: flex; flex-direction: column; gap: 0.75rem }
 
 /* The list of calls scrolls, and never makes the page taller than the board does. */
@@ -41,7 +42,9 @@ h2 { font-family: var(--font-heading) }
   .exchange { grid-template-columns: minmax(0, 42rem); align-content: start; gap: 0.75rem; padding: 0.75rem 0.5rem }
   .desk { display: contents }
   .masthead h1, .masthead h1 span { display: inline; font-size: 1.4rem }
+  .masthead { grid-area: 1 / 1; align-self: center }
   .masthead p { display: none }
+  .extras { grid-area: 1 / 1; justify-self: end }
   .guidance { order: 1 }
   .listening { order: 2; contain: none }
 }

@@ -4,6 +4,7 @@ import ./board_view { BoardView }
 import ./briefing_view { BriefingView, ShiftPicker }
 import ./calls_view { CallsView, Earpiece }
 import ./commands
+import ./help_view { DeskButtons }
 import ./meter_view { MeterView }
 import ./tools_view { PanelPicker, ToolsView }
 
@@ -17,6 +18,7 @@ view Page() {
       <ShiftPicker/>
       <MeterView/>
       <div class="guidance"><BriefingView/></div>
+      <div class="extras"><DeskButtons/></div>
     </div>
     <div class="stage">
       <BoardView/>

@@ -29,6 +29,8 @@ test "a panel can't be dragged off the board" {
 test "a click selects a panel, its ring turns it, and a click on nothing lets it go" {
   tab = open_tab("/")
   ((x, y), before) = (center(tab, "B"), heading(tab, "B"))
+  tab.press("escape")
+  expect tab.count(css(".ring")) == 0
   pick(tab, "B")
   expect tab.count(css(".ring")) == 1
   pull(tab, (x + 230.0, y), (x, y + 400.0))

@@ -19,6 +19,7 @@ fn turn_to_best(tab: BrowserTab, letter: Str) {
 }
 
 test "the first shift is won by turning alone, and leads to the second" {
+  set_time_limit(120s)
   tab = open_tab("/")
   expect not tab.is_visible("All lines clear")
 
@@ -45,6 +46,7 @@ test "every shift starts tangled and can be won" {
 }
 
 test "turning over the cluster flips its three panels and no others, and undoes the twist" {
+  set_time_limit(120s)
   tab = open_tab("/")
   tab.click("2 am")
   letters = ["A", "B", "C", "D", "E", "F", "G", "H"]

@@ -11,12 +11,12 @@ test "a selected panel picks out its own cords and calls" {
   expect tab.count(css(".cord.picked")) == 2 and tab.count(css(`[data-cord="3"].picked`)) == 1
 }
 
-test "pointing at a call traces its cord, until the pointer leaves" {
+test "pointing at a call traces its cord, in place of the selected panel's" {
   tab = open_tab("/")
   tab.hover(css("#call-2"))
   expect tab.attribute(css(".cord.picked"), "data-cord") == "2"
   tab.hover(css("h1"))
-  expect tab.count(css(".cord.picked")) == 0
+  expect tab.texts(css(".calls .picked .ends")) == ["B–D", "A–B", "B–C"]
 }
 
 test "the earpiece has the call that just came clear, and loses it when it's tangled again" {

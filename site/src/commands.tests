@@ -8,6 +8,7 @@ with test_tabs
 
 test "the buttons wait for a panel, and then turn and flip it" {
   tab = open_tab("/")
+  tab.press("escape")
   expect tab.is_disabled("Flip") and tab.is_disabled("Turn left") and tab.is_disabled("Undo")
   (before, was_back) = (heading(tab, "C"), shows_back(tab, "C"))
   focus_panel(tab, "C")

@@ -1,5 +1,6 @@
 // Ties the calls to their cords: which are picked out, and which has just come clear.
 import ./play
+import ./sound
 import ./tangles { Tangle }
 
 // The call that the pointer is over, in the list.
@@ -23,13 +24,14 @@ pub fn is_picked_out(cord: Size) -> Bool {
   piece.holds(ends.from.panel) or piece.holds(ends.to.panel)
 }
 
-// Takes the tangles from before and after a move.
+// Takes the tangles from before and after a move, and sounds the best thing that it did.
 pub fn notice(before: [Tangle], after: [Tangle]) {
-  for cord in reverse 0..play.shown.cords.size {
-    if before.any(it => it.involves(cord)) and not after.any(it => it.involves(cord)) {
-      @latest = cord
-    }
-  }
+  clear = List
+    .filled_by(play.shown.cords.size, i => i)
+    .filter(cord => not after.any(it => it.involves(cord)))
+  freed = clear.first_where(cord => before.any(it => it.involves(cord))) else return
+  @latest = freed
+  if after.is_empty() { sound.ring() } else { sound.chime(clear.size) }
 }
 
 pub fn forget() { (@traced, @latest) = (none, none) }

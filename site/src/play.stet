@@ -11,6 +11,7 @@ import ./listening
 import ./logbook { Logbook }
 import ./moves { Move, Piece }
 import ./scene
+import ./sound
 import ./tangles
 
 live saved = storage.slot("logbook", Logbook {})
@@ -18,7 +19,9 @@ pub live logbook = @saved.value
 
 pub var job = @saved.value.current
 pub var game = resume(@job, @saved.value)
-pub var selected: Piece? = none
+
+// A newcomer finds a panel already picked, so that its ring and the buttons are there to be seen.
+pub var selected: Piece? = if @saved.found is none { Piece.panel(1) } else { none }
 pub var drag: Drag? = none
 
 // This changes only with the puzzle, so what's worked out from the wiring isn't redone at each
@@ -70,6 +73,7 @@ fn change(make_change: fn(edit Game)) {
 // The same, for a change that would look like a jump unless it were animated.
 fn change_smoothly(make_change: fn(edit Game)) {
   glide.start(@outlines)
+  sound.knock()
   change(make_change)
 }
 
