@@ -28,6 +28,7 @@ body { background: radial-gradient(ellipse at 50% 0, #382619, #17110d 75%) no-re
 h2 { font-family: var(--font-heading) }
 
 .desk { display: flex; flex-direction: column; gap: 1.2rem }
+.guidance { display: grid; gap: 0.75rem }
 .extras { margin-top: auto }
 .stage { display: flex; flex-direction: column; gap: 0.75rem }
 
@@ -47,4 +48,19 @@ h2 { font-family: var(--font-heading) }
   .extras { grid-area: 1 / 1; justify-self: end }
   .guidance { order: 1 }
   .listening { order: 2; contain: none }
+}
+
+/* A small screen that's wider than it's tall has room for one column beside the board. */
+@media (max-width: 1020px) and (min-width: 640px) and (orientation: landscape) {
+  .exchange {
+    --board: max(18rem, min(100dvh - 5.25rem, 100vw - 20rem));
+    grid-template-columns: 17rem var(--board);
+    column-gap: 1.25rem;
+  }
+
+  .desk { display: flex; gap: 0.75rem }
+  .masthead { align-self: start }
+  .guidance { order: 0 }
+  .extras { margin-top: 0 }
+  .listening { grid-column: 1 / -1 }
 }

@@ -17,14 +17,13 @@ view Page() {
       </header>
       <ShiftPicker/>
       <MeterView/>
-      <div class="guidance"><BriefingView/></div>
+      <div class="guidance"><Earpiece/><BriefingView/></div>
       <div class="extras"><DeskButtons/></div>
     </div>
     <div class="stage">
       <BoardView/>
       <PanelPicker/>
       <ToolsView/>
-      <Earpiece/>
     </div>
     <div class="listening"><CallsView/></div>
     <dialog.ConfirmDialog/>

@@ -6,7 +6,7 @@ polyline { fill: none; stroke-linecap: round }
 .glow { stroke: var(--cloth); stroke-width: 40; opacity: 0; transition: opacity 0.3s }
 .clear .glow { opacity: 0.13 }
 .casing { stroke: #090705; stroke-width: 20 }
-.picked .casing { stroke: #fff6dc; stroke-width: 23 }
+.picked .glow { stroke: #fff6dc; stroke-width: 34; opacity: 0.4 }
 .cloth { stroke: var(--cloth); stroke-width: 14; transition: stroke 0.3s }
 .weave { stroke: #0003; stroke-width: 14; stroke-linecap: butt; stroke-dasharray: 4 9 }
 .voice { stroke: #fffdf0; stroke-width: 8; stroke-dasharray: 14 146; animation: speak 1.3s linear infinite }

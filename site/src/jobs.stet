@@ -47,7 +47,7 @@ pub fn Job.advice(self) -> Text {
   match self {
     :shift(shift) => shifts.advice(shift)
     :overtime(_, _) =>
-      "The goat has been back. These boards are dealt at random, and every one can be cleared."
+      "The knots are back. These boards are dealt at random, and every one can be cleared."
   }
 }
 

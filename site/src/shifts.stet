@@ -41,7 +41,7 @@ table script(shift: Shift) -> Str {
 }
 
 pub table advice(shift: Shift) -> Str {
-  :ten_oclock    => "Pick a panel and turn it by its brass ring, until its sockets face their cords. You can drag it about, too."
+  :ten_oclock    => "No cord may cross another, or run across a panel. Pick each panel and turn it by its brass ring. You can drag it about, too."
   :closing_time  => "Sockets keep their order. If no turn will sort a panel out, flip it, and the order reverses."
   :midnight      => "Now they're all out of place. Drag each panel near the ones that it's wired to, then turn and flip."
   :small_hours   => "The green panels are a cluster, which hangs by just two cords. Pick one, and turn the whole cluster over."

@@ -1,4 +1,4 @@
-.tools { position: relative; display: flex; flex-wrap: wrap; justify-content: space-between; gap: 0.5rem }
+.tools { position: relative; container-type: inline-size; display: flex; justify-content: space-between; gap: 0.5rem }
 .tools div { display: flex; gap: 0.4rem }
 
 .tools button {
@@ -24,9 +24,17 @@
 .tools button:enabled:hover { filter: brightness(1.12) }
 .tools button:enabled:active { box-shadow: none; translate: 0 2px }
 .tools button:disabled { opacity: 0.45 }
+.tools span:empty { display: none }
+.tools span::first-letter { text-transform: uppercase }
 .tools :global(svg) { width: 1.25rem; height: 1.25rem }
 
-@media (max-width: 600px) {
-  .tools div { flex: auto; gap: 0.3rem }
-  .tools button { flex: auto; min-width: 2.6rem; padding: 0 0.5rem }
+/* Under a small board, the buttons give up words so as to stay in one row. */
+@container (width < 36rem) {
+  .tools div { flex: auto; gap: 0.25rem }
+  .tools button { flex: auto; min-width: 0; gap: 0.25rem; padding: 0 0.3rem; font-size: 0.8rem }
+  .long, .tool-hint span { display: none }
+}
+
+@container (width < 21rem) {
+  .tools span { display: none }
 }

@@ -9,20 +9,20 @@ pub view ToolsView() {
     <div role="group" aria-label="Moves">
       <Tool command={:turn_left} icon={icons.rotate_ccw}/>
       <Tool command={:turn_right} icon={icons.rotate_cw}/>
-      <Tool command={:flip} icon={icons.flip_vertical_2} caption="Flip"/>
+      <Tool command={:flip} icon={icons.flip_vertical_2} >"Flip"</Tool>
       if not play.hanging.is_empty() {
-        <Tool command={:turn_over} icon={icons.boxes} caption="Turn over cluster"/>
+        <Tool command={:turn_over} icon={icons.boxes} ><span class="long">"Turn over "</span>"cluster"</Tool>
       }
     </div>
     <div role="group" aria-label="Second thoughts">
       <Tool command={:undo} icon={icons.undo_2}/>
       <Tool command={:redo} icon={icons.redo_2}/>
-      <Tool command={:hint} icon={icons.lightbulb} caption="Hint"/>
+      <Tool command={:hint} icon={icons.lightbulb} >"Hint"</Tool>
     </div>
   </div>
 }
 
-view Tool(command: Command, icon: Drawing, caption: Str = "") {
+view Tool(command: Command, icon: Drawing, children: view()) {
   <button
     class="tool-{command.name}"
     aria-label={command.label}
@@ -32,7 +32,7 @@ view Tool(command: Command, icon: Drawing, caption: Str = "") {
     on.click={commands.run(command)}
   >
     <Icon name={icon}/>
-    if not caption.is_empty() { <span>{caption}</span> }
+    <span>children()</span>
   </button>
 }
 
