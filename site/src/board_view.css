@@ -4,15 +4,26 @@
   border-radius: 14px;
   background: linear-gradient(135deg, #6b4226, #3d2414 45%, #55331c 70%, #2e1a0e);
   box-shadow: inset 0 1px 0 #ffffff30, 0 18px 50px #000a;
+  transition: box-shadow 0.8s;
+}
+
+/* The pegboard is behind the drawing and not in it, so that a move doesn't repaint it. */
+.cabinet::before {
+  content: "";
+  position: absolute;
+  inset: 1.6%;
+  border-radius: 6px;
+  background:
+    radial-gradient(circle, #00000059 9%, transparent 14%) 0 0 / 4% 4%,
+    radial-gradient(circle at 50% 30%, #26362f, #111a17 85%);
+  box-shadow: 0 0 0 2px #a9853c, inset 0 0 50px #000a;
 }
 
 svg {
   display: block;
   width: 100%;
   height: auto;
-  border-radius: 6px;
-  background: radial-gradient(circle at 50% 30%, #26362f, #111a17 85%);
-  box-shadow: 0 0 0 2px #a9853c, inset 0 0 50px #000a;
+  will-change: transform;
   touch-action: none;
   user-select: none;
   -webkit-user-select: none;
@@ -26,7 +37,6 @@ svg {
 svg :global(.crossing), svg :global(.overrun), svg :global(.ring) { transition: opacity 0.15s }
 .gliding :global(.crossing), .gliding :global(.overrun), .gliding :global(.ring) { opacity: 0; transition: none }
 
-.cabinet { transition: box-shadow 0.8s }
 .won { box-shadow: inset 0 1px 0 #ffffff30, 0 0 70px #ffcf6659 }
 
 /* The plaque is announced in the middle, and then goes up to the frame, out of the way. */

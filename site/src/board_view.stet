@@ -29,7 +29,6 @@ pub view BoardView() {
       on.wheel={turn_by_wheel(event)}
     >
       <Paints/>
-      <rect width={board_size} height={board_size} fill="url(#holes)"/>
       for i, cluster in play.hanging key i {
         <HaloView cluster={cluster} number={i + 1} outlines={play.outlines}/>
       }
@@ -81,10 +80,6 @@ fn cluster_number(panel: Size) -> Size {
 
 view Paints() {
   <defs>
-    <pattern id="holes" width="80" height="80" patternUnits="userSpaceOnUse">
-      <circle cx="40" cy="42" r="7" fill="#ffffff0d"/>
-      <circle cx="40" cy="40" r="6" fill="#00000059"/>
-    </pattern>
     <linearGradient id="brass" x2="1" y2="1">
       <stop offset="0" stop-color="#f6dd94"/>
       <stop offset="0.5" stop-color="#c4983f"/>

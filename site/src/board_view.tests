@@ -75,3 +75,15 @@ test "a second finger takes nothing, and an interrupted touch puts its panel bac
   wait(1s)
   expect center(tab, "A") == a
 }
+
+test "the figures stay right as a panel is dragged through the largest knot" {
+  set_time_limit(120s)
+  tab = open_tab("/")
+  tab.click("6 am")
+  pull(tab, center(tab, "J"), (400.0, 1200.0))
+  for step in 1..=30 {
+    tab.point_at(css(board), 400.0 + 37.0 * F64(step), 1200.0 - 17.0 * F64(step))
+  }
+
+  expect_honest_figures(tab)
+}
