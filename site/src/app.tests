@@ -21,3 +21,11 @@ test "the board and its buttons fit in the window, on a phone, a tablet and a la
   expect not tab.overflows_horizontally(css(".tools"))
   expect not tab.overflows_horizontally(css("html")) and tools.y + tools.height <= F64(height)
 }
+
+test "random use never breaks the page, or parts its figures from its drawing" {
+  set_time_limit(180s)
+  tab = open_tab("/")
+  tab.run_random_steps(60)
+  tab.reload()
+  expect_honest_figures(tab)
+}

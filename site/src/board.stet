@@ -69,5 +69,3 @@ pub fn Board.socket(self, plug: Plug) -> Point { @panels[plug.panel].socket(plug
 pub fn Board.line(self, cord: Cord) -> Segment {
   Segment { from: @socket(cord.from), to: @socket(cord.to) }
 }
-
-pub fn Board.cord_at(self, plug: Plug) -> Int? { @cords.find_where(cord => cord.uses(plug)) }

@@ -25,6 +25,7 @@ pub view BoardView() {
       on.pointermove={play.drag_to(event.id, point_of(event))}
       on.pointerup={play.release(event.id)}
       on.pointercancel={play.cancel_drag(event.id)}
+      on.lostpointercapture={play.cancel_drag(event.id)}
       on.dblclick={if play.grip_at(point_of(event)) is some(:body(piece)) { play.flip(piece) }}
       on.wheel={turn_by_wheel(event)}
     >

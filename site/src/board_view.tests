@@ -87,3 +87,13 @@ test "the figures stay right as a panel is dragged through the largest knot" {
 
   expect_honest_figures(tab)
 }
+
+test "a drag whose pointer is taken away is put back" {
+  tab = open_tab("/")
+  start = center(tab, "A")
+  pull(tab, start, (1000.0, 1000.0))
+  tab.fire_event(css(board), "lostpointercapture")
+  tab.pointer_up()
+  wait(1s)
+  expect center(tab, "A") == start
+}

@@ -1,7 +1,7 @@
 import test_tabs { BrowserTab, css, open_tab, wait }
 import ./inspector {
-  center, corners, effort, expect_honest_figures, focus_panel, pull, shows_back, tangle_count,
-  win_by_hints,
+  center, corners, effort, expect_honest_figures, focus_panel, has_turned, heading, is_close, pull,
+  shows_back, tangle_count, win_by_hints,
 }
 
 with test_tabs
@@ -68,8 +68,8 @@ test "a cluster is dragged as one piece by its halo" {
   (a, c, d) = (center(tab, "A"), center(tab, "C"), center(tab, "D"))
   pull(tab, (c.0, c.1 + 190.0), (c.0 + 100.0, c.1 + 490.0))
   tab.pointer_up()
-  expect inspector.is_close(center(tab, "A"), (a.0 + 100.0, a.1 + 300.0))
-  expect inspector.is_close(center(tab, "C"), (c.0 + 100.0, c.1 + 300.0)) and center(tab, "D") == d
+  expect is_close(center(tab, "A"), (a.0 + 100.0, a.1 + 300.0))
+  expect is_close(center(tab, "C"), (c.0 + 100.0, c.1 + 300.0)) and center(tab, "D") == d
 }
 
 test "starting over asks first, and then forgets the moves and the hints" {
@@ -113,4 +113,28 @@ test "overtime deals new boards of three sizes, and asks before it throws work a
   tab.click("Yes, deal another")
   expect tab.count(css(".panel")) == 12 and tab.count(css(".call")) == 18
   expect_honest_figures(tab)
+}
+
+test "a drag that clears the board wins only when it's let go" {
+  tab = open_tab("/")
+  win_by_hints(tab)
+  home = center(tab, "A")
+  pull(tab, home, (1800.0, 200.0))
+  tab.pointer_up()
+  expect not tab.is_visible("All lines clear")
+  pull(tab, center(tab, "A"), home)
+  expect tangle_count(tab) == 0 and not tab.is_visible("All lines clear")
+  tab.pointer_up()
+  expect tab.is_visible("All lines clear")
+}
+
+test "a cluster that's selected whole turns as one piece" {
+  tab = open_tab("/")
+  tab.click("2 am")
+  before = ["A", "B", "C", "D"].map(letter => heading(tab, letter))
+  focus_panel(tab, "A")
+  for key in ["g", "e", "e"] { tab.press(key) }
+  for i, letter in ["A", "B", "C", "D"] {
+    expect has_turned(tab, letter, before[i], if i < 3 { 30.0 } else { 0.0 })
+  }
 }

@@ -48,6 +48,11 @@ pub fn poses_after(board: Board, piece: Piece, move: Move) -> List<Pose> {
     (result[i].is_flipped != panel.pose.is_flipped) == (piece.holds(i) and move is :flip)
   }
 
+  // One panel's flip is the mirroring that `panel.flip_reverses_order` is about.
+  claim every i, panel in board.panels {
+    if piece == :panel(i) and move is :flip { result[i].turn == panel.pose.flipped().turn }
+  }
+
   motion = motion_of(board, piece, move)
   targets = board.panels.map(panel => motion.carry(panel.pose.center()))
   shift = shift_onto_board(targets, piece)

@@ -1,17 +1,22 @@
-import ./board { Board, Plug }
+import ./board { Board, Cord, Plug }
+import ./clusters
 
 test "every shift has a call for each of its cords" {
   for shift in Shift.all { expect shift.calls().size == shift.deal().start.cords.size }
 }
 
+fn cord_at(board: Board, plug: Plug) -> Cord? {
+  board.cords.first_where(cord => cord.from == plug or cord.to == plug)
+}
+
 // Follows a cord to its far end, and then goes clockwise round that panel to the next cord.
 fn next_plug(board: Board, plug: Plug) -> Plug {
-  cord = board.cords[board.cord_at(plug) else panic("no cord")]
+  cord = cord_at(board, plug) else panic("no cord")
   var next = if cord.from == plug { cord.to } else { cord.from }
   panel = board.panels[next.panel]
   loop {
     next.side = (next.side + if panel.pose.is_flipped { -1 } else { 1 }).floor_mod(panel.sides)
-    if board.cord_at(next) is not none { return next }
+    if cord_at(board, next) is not none { return next }
   }
 }
 
@@ -37,4 +42,16 @@ test "every solution is flat by Euler's formula too, and the later shifts can't 
     expect could_lie_flat(puzzle.solution)
     expect could_lie_flat(puzzle.start) == (shift.mischief is :turning | :twisting)
   }
+}
+
+test "trying every group of panels finds just the clusters that the game offers" {
+  board = each(Shift.small_hours, Shift.dead_of_night, Shift.first_light).deal().start
+  var hanging = List<List<Size>>()
+  for bits in 0..1 << board.panels.size {
+    group = List.filled_by(board.panels.size, i => Size(i)).filter(i => (bits >> i) & 1 == 1)
+    cut = board.cords.count(cord => group.has(cord.from.panel) != group.has(cord.to.panel))
+    if cut == 2 and 2 <= group.size <= board.panels.size / 2 { hanging.push(group) }
+  }
+
+  expect clusters.find(board).map(cluster => cluster.members).sorted() == hanging.sorted()
 }

@@ -9,15 +9,17 @@ pub view ToolsView() {
     <div role="group" aria-label="Moves">
       <Tool command={:turn_left} icon={icons.rotate_ccw}/>
       <Tool command={:turn_right} icon={icons.rotate_cw}/>
-      <Tool command={:flip} icon={icons.flip_vertical_2} >"Flip"</Tool>
+      <Tool command={:flip} icon={icons.flip_vertical_2}>"Flip"</Tool>
       if not play.hanging.is_empty() {
-        <Tool command={:turn_over} icon={icons.boxes} ><span class="long">"Turn over "</span>"cluster"</Tool>
+        <Tool command={:turn_over} icon={icons.boxes}>
+          <span class="long">"Turn over "</span>"cluster"
+        </Tool>
       }
     </div>
     <div role="group" aria-label="Second thoughts">
       <Tool command={:undo} icon={icons.undo_2}/>
       <Tool command={:redo} icon={icons.redo_2}/>
-      <Tool command={:hint} icon={icons.lightbulb} >"Hint"</Tool>
+      <Tool command={:hint} icon={icons.lightbulb}>"Hint"</Tool>
     </div>
   </div>
 }
