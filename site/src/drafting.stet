@@ -3,7 +3,7 @@ import random { Rng }
 import ./bearing { Bearing, Radius }
 import ./board { Board, Cord, Plug }
 import ./clusters
-import ./geometry { Point, distance }
+import ./geometry { Point }
 import ./panel { Panel, Pose, Side, SideCount }
 import ./sketch { Plan, Sketch }
 import ./tangles
@@ -96,12 +96,7 @@ fn follows(board: Board, plan: Plan) -> Bool {
 // Whether every panel stands well away from the others.
 pub fn is_roomy(board: Board) -> Bool {
   for i, panel in board.panels {
-    for other in board.panels[..i] {
-      if distance(panel.pose.center(), other.pose.center())
-          < F64(panel.radius + other.radius + 90) {
-        return false
-      }
-    }
+    if board.panels[..i].any(other => panel.is_close_to(other)) { return false }
   }
 
   true

@@ -100,9 +100,16 @@ pub fn Game.hint(edit self) -> Size? {
   chosen
 }
 
+// A panel that's in the way takes the place that was left, so that it isn't buried.
 fn Game.with_panel_restored(self, panel: Size) -> Board {
+  (stray, home) = (@board.panels[panel], @puzzle.solution.panels[panel])
   var board = copy @board, poses = @board.poses()
-  poses[panel] = @puzzle.solution.panels[panel].pose
+  if not stray.is_close_to(home)
+      and @board.panels.find_where(it => it.is_close_to(home)) is some(other) {
+    poses[other] = poses[other].moved_to(stray.pose.x, stray.pose.y)
+  }
+
+  poses[panel] = home.pose
   board.arrange(poses)
   board
 }

@@ -70,3 +70,11 @@ test "a hint that's undone still counts" {
   game.undo()
   expect game.board == game.puzzle.start and game.hint_count == 1
 }
+
+test "hints on a shuffled board never put one panel on top of another" (seed: u8) {
+  var game = new_game(seed)
+  while game.hint() is not none {
+    centers = game.board.poses().map(pose => pose.center())
+    expect Set.of(centers).size == centers.size
+  }
+}

@@ -39,14 +39,16 @@ fn do_cross(a: Xy, b: Xy, c: Xy, d: Xy) -> Bool {
 }
 
 fn edges_crossed(from: Xy, to: Xy, outline: [Xy]) -> Int {
-  List.filled_by(outline.size, i => i)
+  List
+    .filled_by(outline.size, i => i)
     .count(i => do_cross(from, to, outline[i], outline[(i + 1) % outline.size]))
 }
 
 // A cord that crosses no edge may lie wholly on the panel. A ray from its middle then crosses one.
 fn crosses_outline(cord: [Xy], outline: [Xy]) -> Bool {
   middle = ((cord[0].0 + cord[1].0) / 2.0, (cord[0].1 + cord[1].1) / 2.0)
-  edges_crossed(cord[0], cord[1], outline) > 0 or edges_crossed(middle, (9000.0, 9000.1), outline) == 1
+  edges_crossed(cord[0], cord[1], outline) > 0
+    or edges_crossed(middle, (9000.0, 9000.1), outline) == 1
 }
 
 // Every figure on the page has to agree with what an onlooker would count in the drawing.

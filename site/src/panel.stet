@@ -2,12 +2,14 @@
 // by the number of its side, so no move can change which sockets are next to each other.
 import json { Json }
 import ./bearing { Bearing, Radius }
-import ./geometry { Point, Segment, midpoint, winding }
+import ./geometry { Point, Segment, distance, midpoint, winding }
 
 pub const board_size = 2000
 
 // A center stays this far inside the board, which keeps the largest panel wholly on it.
 pub const margin = 200
+
+const elbow_room = 90
 
 pub type Place = Int where margin <= it <= board_size - margin
 pub type SideCount = Int where 3 <= it <= 8
@@ -53,6 +55,11 @@ pub fn Panel.edge(self, side: Int) -> Segment {
 pub fn Panel.edges(self) -> List<Segment> { List.filled_by(@sides, side => @edge(side)) }
 
 pub fn Panel.socket(self, side: Side) -> Point { midpoint(@corner(side), @corner(side + 1)) }
+
+// Whether two panels overlap, or leave too little room between them to see their cords.
+pub fn Panel.is_close_to(self, other: Panel) -> Bool {
+  distance(@pose.center(), other.pose.center()) < F64(@radius + other.radius + elbow_room)
+}
 
 pub fn Panel.touches(self, line: Segment) -> Bool { line.touches(@edges()) }
 
