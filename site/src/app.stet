@@ -1,12 +1,12 @@
 import widgets/dialog
 import widgets/tooltips
-import ./board_view { BoardView }
-import ./briefing_view { BriefingView, ShiftPicker }
-import ./calls_view { CallsView, Earpiece }
-import ./commands
-import ./help_view { DeskButtons }
-import ./meter_view { MeterView }
-import ./tools_view { PanelPicker, ToolsView }
+import ./state/commands
+import ./views/board_view { BoardView }
+import ./views/briefing_view { BriefingView, ShiftPicker }
+import ./views/calls_view { CallsView, Earpiece }
+import ./views/help_view { DeskButtons }
+import ./views/meter_view { MeterView }
+import ./views/tools_view { PanelPicker, ToolsView }
 
 view Page() {
   <main class="exchange dark" on.keydown={commands.press_key(event)}>

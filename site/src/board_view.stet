@@ -1,99 +1,0 @@
-// The switchboard itself.
-import ./cord_view { CordView, CrossingMark, OverrunMark }
-import ./geometry { Point }
-import ./gesture
-import ./glide
-import ./handles_view { HaloView, RingView }
-import ./listening
-import ./moves
-import ./panel { board_size }
-import ./panel_view { PanelView }
-import ./play
-import ./scene
-
-pub view BoardView() {
-  <div class="cabinet" class.won={play.is_won}>
-    <svg
-      id="board"
-      class.gliding={glide.is_gliding}
-      class.tracing={listening.traced is not none}
-      class.holding={play.drag is not none}
-      viewBox="0 0 {board_size} {board_size}"
-      role="img"
-      aria-label="The switchboard"
-      on.pointerdown={if event.button == 0 { play.press(event.id, point_of(event)) }}
-      on.pointermove={play.drag_to(event.id, point_of(event))}
-      on.pointerup={play.release(event.id)}
-      on.pointercancel={play.cancel_drag(event.id)}
-      on.lostpointercapture={play.cancel_drag(event.id)}
-      on.dblclick={if play.grip_at(point_of(event)) is some(:body(piece)) { play.flip(piece) }}
-      on.wheel={turn_by_wheel(event)}
-    >
-      <Paints/>
-      for i, cluster in play.hanging key i {
-        <HaloView cluster={cluster} number={i + 1} outlines={play.outlines}/>
-      }
-      for panel in gesture.stacking(play.shown, play.selected) {
-        <PanelView panel={panel} outline={play.outlines[panel]} cluster={cluster_number(panel)}/>
-      }
-      for tangle in play.found key "{tangle}" {
-        if tangle is :overrun(_, _) { <OverrunMark site={scene.site_of(tangle, play.shown)}/> }
-      }
-      for i, cord in play.shown.cords key i {
-        <CordView
-          cord={i}
-          from={scene.socket(play.outlines, cord.from)}
-          to={scene.socket(play.outlines, cord.to)}
-          is_clear={play.heard[i] is :clear(_)}
-          is_picked_out={listening.is_picked_out(i)}
-        />
-      }
-      for tangle in play.found key "{tangle}" {
-        if tangle is :crossing(_, _) { <CrossingMark at={scene.site_of(tangle, play.shown).0}/> }
-      }
-      if play.selected is some(piece) { <RingView piece={piece}/> }
-    </svg>
-    if play.is_won { <p class="plaque" role="status">"All lines clear"</p> }
-  </div>
-}
-
-fn point_of(event: PointerEvent) -> Point {
-  scale = F64(board_size) / event.width
-  Point.nearest(event.x * scale, event.y * scale)
-}
-
-// A notch of a mouse's wheel is one step, and a trackpad's small amounts turn a degree at a time.
-// Away from the pieces, the wheel scrolls the page as usual.
-fn turn_by_wheel(event: PointerEvent) {
-  if event.ctrl or event.dy == 0.0 { return }
-  if play.drag is none {
-    play.select((play.grip_at(point_of(event)) else return).piece())
-  }
-
-  event.prevent_default()
-  degrees = (event.dy.abs() / 4.0).ceil().to_int_clamped(1, moves.turn_step)
-  play.nudge(:turn(if event.dy > 0.0 { degrees } else { -degrees }))
-}
-
-fn cluster_number(panel: Size) -> Size {
-  play.hanging.find_where(cluster => cluster.members.has(panel)).map(i => i + 1) else 0
-}
-
-view Paints() {
-  <defs>
-    <linearGradient id="brass" x2="1" y2="1">
-      <stop offset="0" stop-color="#f6dd94"/>
-      <stop offset="0.5" stop-color="#c4983f"/>
-      <stop offset="1" stop-color="#8a6424"/>
-    </linearGradient>
-    <linearGradient id="sheen" x2="0.7" y2="1">
-      <stop offset="0" stop-color="#ffffff38"/>
-      <stop offset="0.5" stop-color="#ffffff00"/>
-      <stop offset="1" stop-color="#00000026"/>
-    </linearGradient>
-    <radialGradient id="flare">
-      <stop offset="0.3" stop-color="#ff4a2eb3"/>
-      <stop offset="1" stop-color="#ff4a2e00"/>
-    </radialGradient>
-  </defs>
-}

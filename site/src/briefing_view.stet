@@ -1,101 +1,0 @@
-// Which shift this is, what to do in it, and where to go when it's done.
-import icons { Icon }
-import widgets/dialog
-import ./jobs { Traffic }
-import ./play
-import ./shifts { Shift }
-
-pub view ShiftPicker() {
-  <nav aria-label="Shifts">
-    for shift in Shift.all {
-      <Lamp
-        label={shift.time}
-        tip={shift.title}
-        is_current={play.job == :shift(shift)}
-        is_cleared={play.logbook.entry(:shift(shift))?.is_cleared else false}
-        on.choose={play.open(:shift(shift))}
-      />
-    }
-    <Lamp
-      label="Extra"
-      tip="Overtime, with random boards"
-      is_current={play.job is :overtime(_, _)}
-      on.choose={play.open_overtime()}
-    />
-  </nav>
-}
-
-view Lamp(label: Str, tip: Str, is_current: Bool, is_cleared: Bool = false, on.choose) {
-  <button
-    class="plain"
-    aria-current={is_current}
-    class.cleared={is_cleared}
-    data-tip={if is_cleared { "{tip} (cleared)" } else { tip }}
-    on.click={if not is_current { on.choose() }}
-  >
-    <i></i>
-    {label}
-  </button>
-}
-
-pub view BriefingView() {
-  <section class="briefing" class.won={play.is_won}>
-    <h2>{play.job.title()}</h2>
-    <p>
-      {if play.is_won { play.job.farewell() } else { play.job.advice() }}
-    </p>
-    if play.logbook.entry(play.job)?.best is some(best) {
-      <p id="best">"Your best is {best.with_noun("move", "moves")}, with no hints."</p>
-    }
-    <div class="row">
-      match play.job {
-        :shift(shift) => if play.is_won { <Onward from={shift}/> }
-        :overtime(_, _) => <Dealer/>
-      }
-      <button class="ghost" disabled={play.is_untouched} on.click={start_over()}>
-        <Icon name={icons.refresh_ccw}/>
-        "Start over"
-      </button>
-    </div>
-  </section>
-}
-
-view Onward(from: Shift) {
-  <button
-    class="primary"
-    autofocus
-    on.click={
-      if from.next() is some(next) { play.open(:shift(next)) } else { play.open_overtime() }
-    }
-  >
-    if from.next() is some(next) { "On to {next.time}" } else { "Work overtime" }
-    <Icon name={icons.arrow_right}/>
-  </button>
-}
-
-view Dealer() {
-  <div class="dealer" role="group" aria-label="Deal a new board">
-    <small>"Deal a new board"</small>
-    for traffic in Traffic.all {
-      <button on.click={deal(traffic)}>{traffic.label}</button>
-    }
-  </div>
-}
-
-action start_over() {
-  skip if running
-
-  if await may_abandon("Start this board over?", "Yes, start over") { play.restart() }
-}
-
-action deal(traffic: Traffic) {
-  skip if running
-
-  if await may_abandon("Give up this board?", "Yes, deal another") { play.deal_overtime(traffic) }
-}
-
-// This asks only if there's unfinished work to lose.
-fn may_abandon(question: Str, yes: Str) -> Bool {
-  if play.is_won or play.is_untouched { return true }
-  await dialog.confirm(question, detail: "Your moves on it will be lost.", accept: yes)
-}

@@ -1,32 +1,0 @@
-import test_tabs { css, open_tab }
-import ./inspector { focus_panel }
-
-with test_tabs
-
-test "a selected panel picks out its own cords and calls" {
-  tab = open_tab("/")
-  expect tab.texts(css(".calls .ends")) == ["B–D", "A–B", "A–D", "B–C", "A–C"]
-  focus_panel(tab, "C")
-  expect tab.texts(css(".calls .picked .ends")) == ["B–C", "A–C"]
-  expect tab.count(css(".cord.picked")) == 2 and tab.count(css(`[data-cord="3"].picked`)) == 1
-}
-
-test "pointing at a call traces its cord, in place of the selected panel's" {
-  tab = open_tab("/")
-  tab.hover(css("#call-2"))
-  expect tab.attribute(css(".cord.picked"), "data-cord") == "2"
-  tab.hover(css("h1"))
-  expect tab.texts(css(".calls .picked .ends")) == ["B–D", "A–B", "B–C"]
-}
-
-test "the earpiece has the call that just came clear, and loses it when it's tangled again" {
-  tab = open_tab("/")
-  tab.resize(390, 800)
-  tab.click("2 am")
-  expect tab.count(css(".earpiece .call")) == 0
-  focus_panel(tab, "A")
-  tab.press("c")
-  expect tab.texts(css(".earpiece .says")) == ["A motorcycle has stopped at Nurse Edie's!"]
-  tab.click("Undo")
-  expect tab.count(css(".earpiece .call")) == 0
-}

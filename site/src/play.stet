@@ -1,156 +1,0 @@
-// The game that's on the page.
-import storage
-import ./chatter
-import ./clusters
-import ./game { Game }
-import ./geometry { Point }
-import ./gesture { Drag, Grip }
-import ./glide
-import ./jobs { Job, Traffic }
-import ./listening
-import ./logbook { Logbook }
-import ./moves { Move, Piece }
-import ./scene
-import ./sound
-import ./tangles
-
-live saved = storage.slot("logbook", Logbook {})
-pub live logbook = @saved.value
-
-pub var job = @saved.value.current
-pub var game = resume(@job, @saved.value)
-
-// A newcomer finds a panel already picked, so that its ring and the buttons are there to be seen.
-pub var selected: Piece? = if @saved.found is none { Piece.panel(1) } else { none }
-pub var drag: Drag? = none
-
-// This changes only with the puzzle, so what's worked out from the wiring isn't redone at each
-// move.
-live start = @game.puzzle.start
-pub live hanging = clusters.find(@start)
-live calls = @job.calls()
-
-// The board as it's drawn and counted, which includes the drag that's under way.
-pub live shown = if @drag is some(drag) and drag.move is some(move) {
-  @game.preview(drag.grip.piece(), move)
-} else {
-  @game.board
-}
-
-pub live outlines = glide.toward(scene.outlines(@shown))
-pub live found = tangles.find(@shown)
-pub live heard = List.filled_by(@shown.cords.size, i => chatter.listen(@calls[i], i, @found))
-
-pub live is_dragging = @drag is some(drag) and drag.move is not none
-
-// A win waits for the hand to let go.
-pub live is_won = not @is_dragging and @game.is_won()
-pub live is_untouched = @game.move_count == 0 and @game.hint_count == 0
-
-// The cluster that's selected, or that the selected panel is in.
-pub live selected_cluster: Piece? = if @selected is some(piece) {
-  @hanging.first_where(it => it.members.has(piece.first_panel())).map(it => Piece.cluster(it))
-} else {
-  none
-}
-
-fn resume(job: Job, book: Logbook) -> Game {
-  if book.entry(job) is some(entry) {
-    Game.resume(job.deal(), entry.standing)
-  } else {
-    Game(job.deal())
-  }
-}
-
-// Every change to the game goes through here, so that each one is saved.
-fn change(make_change: fn(edit Game)) {
-  before = tangles.find(@game.board)
-  make_change(edit @game)
-  listening.notice(before, tangles.find(@game.board))
-  save()
-}
-
-// The same, for a change that would look like a jump unless it were animated.
-fn change_smoothly(make_change: fn(edit Game)) {
-  glide.start(@outlines)
-  sound.knock()
-  change(make_change)
-}
-
-fn save() {
-  (current, standing, is_clear) = (@job, @game.standing(), @game.is_won())
-  @saved.change(it => it.write(current, standing, is_clear))
-}
-
-pub fn open(job: Job) {
-  glide.finish()
-  listening.forget()
-  (@job, @game, @selected, @drag) = (job, resume(job, @logbook), none, none)
-  save()
-}
-
-// Goes back to the last overtime board, if there was one.
-pub fn open_overtime() {
-  if @logbook.overtime() is some(last) { open(last) } else { deal_overtime(:quiet) }
-}
-
-pub fn deal_overtime(traffic: Traffic) { open(:overtime(traffic, u32.wrap(Random.below(1 << 32)))) }
-
-pub fn restart() {
-  change_smoothly(it => it = Game(it.puzzle))
-  (@selected, @drag) = (none, none)
-}
-
-pub fn select(piece: Piece?) {
-  if @drag is none { @selected = piece }
-}
-
-pub fn grip_at(point: Point) -> Grip? { gesture.grip_at(point, @shown, @hanging, @selected) }
-
-// A second finger is ignored for as long as the first is holding something.
-pub fn press(pointer: Int, point: Point) {
-  if @drag is some(drag) and drag.pointer != pointer { return }
-  @drag = none
-  grip = grip_at(point)
-  @selected = grip.map(it => it.piece())
-  @drag = grip.map(it => Drag(pointer, it, point, @game.board))
-}
-
-pub fn drag_to(pointer: Int, point: Point) {
-  if edit @drag is some(drag) and drag.pointer == pointer { drag.follow(point) }
-}
-
-pub fn release(pointer: Int) {
-  if @drag?.pointer != pointer { return }
-  finished = @drag.take() else return
-  if finished.move is some(move) { change(it => it.play(finished.grip.piece(), move)) }
-}
-
-// Puts back whatever the pointer was holding.
-pub fn cancel_drag(pointer: Int) {
-  if @drag?.pointer == pointer { let_go() }
-}
-
-// Gives up the drag, or if there's none, the selection.
-pub fn let_go() {
-  if @is_dragging { glide.start(@outlines) }
-  if @drag.take() is none { @selected = none }
-}
-
-pub fn flip(piece: Piece) { change_smoothly(it => it.play(piece, :flip)) }
-
-// Slides or turns the selected piece by one small step.
-pub fn nudge(move: Move) {
-  piece = @selected else return
-  change(it => it.nudge(piece, move))
-}
-
-pub fn undo() { change_smoothly(it => it.undo()) }
-
-pub fn redo() { change_smoothly(it => it.redo()) }
-
-pub fn hint() {
-  var restored: Size? = none
-  change_smoothly(it => restored = it.hint())
-  if restored is some(panel) { select(:panel(panel)) }
-}

@@ -1,0 +1,137 @@
+// A puzzle while it's being played, with its score and its history.
+import json { Json }
+import extra/undo { History }
+import ../boards/puzzle { Puzzle }
+import ./board { Board, is_wired_alike }
+import ./moves { Move, Piece }
+import ./panel { Pose }
+import ./tangles
+
+data Snapshot { poses: List<Pose>, move_count: Size }
+
+// How a game was left. It has no cords in it, so no saved data can rewire a board.
+pub data Standing { poses: List<Pose>, move_count: Size, hint_count: Size }
+Standing is Json
+
+pub type Game {
+  pub readonly puzzle: Puzzle,
+  pub readonly board: Board,
+  pub readonly move_count: Size = 0,
+  // Undo doesn't take a hint off the count, since the player has seen it.
+  pub readonly hint_count: Size = 0,
+  history: History<Snapshot> = History<Snapshot>.new(),
+  last_nudge: (Piece, Move)? = none,
+}
+  // No call is ever unplugged: whatever is played, every cord is in the sockets that it began in.
+  claim is_wired_alike(@board, @puzzle.start)
+
+pub fn Game.new(take puzzle: Puzzle) -> Game { Game { board: copy puzzle.start, puzzle } }
+
+// A standing for some other number of panels is ignored.
+pub fn Game.resume(take puzzle: Puzzle, standing: Standing) -> Game {
+  if standing.poses.size != puzzle.start.panels.size { return Game(puzzle) }
+  var board = copy puzzle.start
+  board.arrange(standing.poses)
+  Game { puzzle, board, move_count: standing.move_count, hint_count: standing.hint_count }
+}
+
+pub fn Game.standing(self) -> Standing {
+  Standing { poses: @board.poses(), move_count: @move_count, hint_count: @hint_count }
+}
+
+// Any clear layout wins, and not only the one that the puzzle was made from.
+pub fn Game.is_won(self) -> Bool {
+  claim result == tangles.is_clear(@board)
+
+  tangles.find(@board).is_empty()
+}
+
+// The board as it would be after the move, to show while something is being dragged.
+pub fn Game.preview(self, piece: Piece, move: Move) -> Board {
+  claim is_wired_alike(result, @puzzle.start)
+
+  var board = copy @board
+  board.arrange(moves.poses_after(@board, piece, move))
+  board
+}
+
+pub fn Game.play(edit self, piece: Piece, move: Move) {
+  _ = @advance(moves.poses_after(@board, piece, move))
+}
+
+// Plays one small step. A run of turns, or of slides, of the same piece counts as a single move.
+pub fn Game.nudge(edit self, piece: Piece, move: Move) {
+  poses = moves.poses_after(@board, piece, move)
+  if @last_nudge is some((last_piece, last_move))
+      and last_piece == piece
+      and are_alike(last_move, move) {
+    @board.arrange(poses)
+  } else if @advance(poses) {
+    @last_nudge = (piece, move)
+  }
+}
+
+table are_alike(a: Move, b: Move) -> Bool {
+  :slide(_, _) | :slide(_, _) => true
+  :turn(_)     | :turn(_)     => true
+  _            | _            => false
+}
+
+// Returns false, and counts no move, if nothing would change.
+fn Game.advance(edit self, poses: [Pose]) -> Bool {
+  if poses == @board.poses() { return false }
+  @history.record(@snapshot())
+  @board.arrange(poses)
+  @move_count += 1
+  @last_nudge = none
+  true
+}
+
+// Puts one panel back as it was in the puzzle's own clear layout, and says which. Of the panels
+// that are out of place, it takes the one that leaves the fewest tangles.
+pub fn Game.hint(edit self) -> Size? {
+  if @is_won() { return none }
+  strays = List
+    .filled_by(@board.panels.size, i => i)
+    .filter(i => @board.panels[i].pose != @puzzle.solution.panels[i].pose)
+  chosen = try strays.min_by(i => tangles.find(@with_panel_restored(i)).size)
+  _ = @advance(@with_panel_restored(chosen).poses())
+  @hint_count += 1
+  chosen
+}
+
+// A panel that's in the way takes the place that was left, so that it isn't buried.
+fn Game.with_panel_restored(self, panel: Size) -> Board {
+  (stray, home) = (@board.panels[panel], @puzzle.solution.panels[panel])
+  var board = copy @board, poses = @board.poses()
+  if not stray.is_close_to(home)
+      and @board.panels.find_where(it => it.is_close_to(home)) is some(other) {
+    poses[other] = poses[other].moved_to(stray.pose.x, stray.pose.y)
+  }
+
+  poses[panel] = home.pose
+  board.arrange(poses)
+  board
+}
+
+pub fn Game.can_undo(self) -> Bool { @history.can_undo() }
+
+pub fn Game.can_redo(self) -> Bool { @history.can_redo() }
+
+pub fn Game.undo(edit self) {
+  var snapshot = @snapshot()
+  if @history.undo(edit snapshot) { @restore(snapshot) }
+}
+
+pub fn Game.redo(edit self) {
+  var snapshot = @snapshot()
+  if @history.redo(edit snapshot) { @restore(snapshot) }
+}
+
+fn Game.snapshot(self) -> Snapshot { Snapshot { poses: @board.poses(), move_count: @move_count } }
+
+fn Game.restore(edit self, snapshot: Snapshot) {
+  @board.arrange(snapshot.poses)
+  @move_count = snapshot.move_count
+  @last_nudge = none
+}

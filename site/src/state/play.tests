@@ -1,0 +1,72 @@
+import test_tabs { css, open_blank_tab, open_tab, wait }
+import ../inspector { center, corners, effort, focus_panel, pull, tangle_count, win_by_hints }
+
+with test_tabs
+
+test "each board is as it was left, after a visit to another one and after a reload" {
+  tab = open_tab("/")
+  choice = each("11 pm", "Extra")
+  tab.click(choice)
+  focus_panel(tab, "B")
+  for key in ["f", "e", "left", "h"] { tab.press(key) }
+  wait(1s)
+  left = corners(tab, "B")
+  tab.click("10 pm")
+  expect effort(tab) == "0 moves"
+  tab.click(choice)
+  tab.reload()
+  expect corners(tab, "B") == left and effort(tab) == "4 moves, 1 hint"
+}
+
+test "a drag that's cut short by a reload isn't saved" {
+  tab = open_tab("/")
+  before = center(tab, "A")
+  pull(tab, before, (1000.0, 1000.0))
+  tab.reload()
+  expect center(tab, "A") == before
+}
+
+test "a cleared shift's lamp stays lit after starting over, and hints set no record" {
+  tab = open_tab("/")
+  expect tab.count(css("nav .cleared")) == 0
+  win_by_hints(tab)
+  tab.click("Start over")
+  tab.reload()
+  expect tab.texts(css("nav .cleared")) == ["10 pm"] and tangle_count(tab) == 8
+  expect tab.count(css("#best")) == 0
+}
+
+test "two tabs on different shifts keep each other's work" {
+  (first, second) = (open_tab("/"), open_tab("/"))
+  second.click("11 pm")
+  while first.is_enabled("Hint") or second.is_enabled("Hint") {
+    first.press("h")
+    second.press("h")
+  }
+
+  expect first.is_visible("A missing marrow") and second.is_visible("Closing time")
+  expect open_tab("/").texts(css("nav .cleared")) == ["10 pm", "11 pm"]
+}
+
+test "saved data that's damaged, or that doesn't fit the board, gives a fresh board" {
+  tab = open_tab("/")
+  tab.click("Hint")
+  good = tab.stored(:local, "logbook") else panic("nothing was saved")
+  damaged = each(
+    "\{",
+    good.replace(`"poses":[`, `"poses":[{"x":500,"y":500},`),
+    good.replace(`"x":`, `"x":-`),
+  )
+  expect damaged != good
+  tab.store(:local, "logbook", damaged)
+  tab.reload()
+  expect tangle_count(tab) == 8 and effort(tab) == "0 moves"
+}
+
+test "the game goes on when nothing can be saved" {
+  tab = open_blank_tab()
+  tab.set_storage_full(true)
+  tab.visit("/")
+  win_by_hints(tab)
+  expect tab.is_visible("All lines clear")
+}
