@@ -30,12 +30,15 @@ pub fn cords(tab: BrowserTab) -> List<List<Xy>> {
   List.filled_by(tab.count(css(".cord")), i => read_points(tab, "[data-cord=\"{i}\"] .cloth"))
 }
 
-// Solves for how far along each line they meet. The very ends of the first line don't count.
-fn do_cross(a: Xy, b: Xy, c: Xy, d: Xy) -> Bool {
+// Solves for how far along the line from a to b it meets the line through c and d.
+fn part_along(a: Xy, b: Xy, c: Xy, d: Xy) -> F64 {
   determinant = (b.0 - a.0) * (d.1 - c.1) - (b.1 - a.1) * (d.0 - c.0)
-  s = ((c.0 - a.0) * (d.1 - c.1) - (c.1 - a.1) * (d.0 - c.0)) / determinant
-  t = ((c.0 - a.0) * (b.1 - a.1) - (c.1 - a.1) * (b.0 - a.0)) / determinant
-  1e-9 < s < 1.0 - 1e-9 and 0.0 <= t <= 1.0
+  ((c.0 - a.0) * (d.1 - c.1) - (c.1 - a.1) * (d.0 - c.0)) / determinant
+}
+
+// The very ends of the first line don't count.
+fn do_cross(a: Xy, b: Xy, c: Xy, d: Xy) -> Bool {
+  1e-9 < part_along(a, b, c, d) < 1.0 - 1e-9 and 0.0 <= part_along(c, d, a, b) <= 1.0
 }
 
 fn edges_crossed(from: Xy, to: Xy, outline: [Xy]) -> Int {
@@ -115,4 +118,30 @@ pub fn tangle_count(tab: BrowserTab) -> Int {
 pub fn win_by_hints(tab: BrowserTab) {
   while tab.is_enabled("Hint") { tab.click("Hint") }
   wait(1s)
+}
+
+// Where each pair of drawn cords crosses, in the order that the page marks them.
+pub fn crossing_spots(tab: BrowserTab) -> List<Xy> {
+  lines = cords(tab)
+  var spots = List<Xy>()
+  for i, line in lines {
+    for other in lines[..i] {
+      (a, b, c, d) = (line[0], line[1], other[0], other[1])
+      if not do_cross(a, b, c, d) { continue }
+      part = part_along(a, b, c, d)
+      spots.push((a.0 + (b.0 - a.0) * part, a.1 + (b.1 - a.1) * part))
+    }
+  }
+
+  spots
+}
+
+// The middle of each match as it's laid out, in the board's units.
+pub fn middles(tab: BrowserTab, selector: Str) -> List<Xy> {
+  frame = tab.bounding_box(css(board))
+  scale = 2000.0 / frame.width
+  tab.bounding_boxes(css(selector)).map(box => (
+    (box.x + box.width / 2.0 - frame.x) * scale,
+    (box.y + box.height / 2.0 - frame.y) * scale,
+  ))
 }

@@ -1,7 +1,7 @@
-import test_tabs { css, open_blank_tab, open_tab, wait }
+import test_tabs { BrowserTab, css, open_blank_tab, open_tab, wait }
 import ../inspector {
-  board, center, corners, expect_honest_figures, has_turned, heading, is_close, pick, pull,
-  shows_back,
+  board, center, cords, corners, crossing_spots, expect_honest_figures, has_turned, heading,
+  is_close, middles, pick, pull, shows_back,
 }
 
 with test_tabs
@@ -96,4 +96,36 @@ test "a drag whose pointer is taken away is put back" {
   tab.pointer_up()
   wait(1s)
   expect center(tab, "A") == start
+}
+
+test "there's a spark on each crossing, even in the middle of a drag" {
+  tab = open_tab("/")
+  pull(tab, center(tab, "D"), (1750.0, 900.0))
+  (sparks, crossings) = (middles(tab, ".crossing circle"), crossing_spots(tab))
+  expect sparks.size == crossings.size and crossings.size >= 2
+  for i, spark in sparks { expect is_close(spark, crossings[i]) }
+}
+
+// The number that's printed nearest to B's end of each of its three cords, and whether the numbers
+// 1, 2 and 3 run clockwise.
+fn read_panel_b(tab: BrowserTab) -> (List<Text>, Bool) {
+  (labels, spots) = (tab.texts(css("[data-panel=B] .side")), middles(tab, "[data-panel=B] .side"))
+  lines = cords(tab)
+  plugged = [lines[0][0], lines[1][1], lines[3][0]].map(end => {
+    gaps = spots.map(spot => (spot.0 - end.0).hypot(spot.1 - end.1))
+    labels[gaps.find_where(gap => gap < 45.0) else panic("a cord isn't in a socket")]
+  })
+
+  expect labels[..3] == ["1", "2", "3"]
+  (a, b, c) = (spots[0], spots[1], spots[2])
+  (plugged, (b.0 - a.0) * (c.1 - a.1) > (b.1 - a.1) * (c.0 - a.0))
+}
+
+test "after a flip, the cords are in the same numbered sockets, and the numbers run the other way" {
+  tab = open_tab("/")
+  expect read_panel_b(tab) == (["1", "6", "5"], true)
+  tab.click("Flip")
+  tab.click("Turn left")
+  wait(1s)
+  expect read_panel_b(tab) == (["1", "6", "5"], false)
 }
