@@ -140,8 +140,10 @@ pub fn crossing_spots(tab: BrowserTab) -> List<Xy> {
 pub fn middles(tab: BrowserTab, selector: Str) -> List<Xy> {
   frame = tab.bounding_box(css(board))
   scale = 2000.0 / frame.width
-  tab.bounding_boxes(css(selector)).map(box => (
-    (box.x + box.width / 2.0 - frame.x) * scale,
-    (box.y + box.height / 2.0 - frame.y) * scale,
-  ))
+  tab.bounding_boxes(css(selector)).map(
+    box => (
+      (box.x + box.width / 2.0 - frame.x) * scale,
+      (box.y + box.height / 2.0 - frame.y) * scale,
+    )
+  )
 }

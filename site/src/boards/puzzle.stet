@@ -35,8 +35,6 @@ fn scrambled(solution: Board, mischief: Mischief, edit rng: Rng) -> Board {
 
   var board = copy solution
   for (piece, move) in pranks(solution, mischief, edit rng) {
-    invariant is_wired_alike(board, solution)
-
     board.arrange(moves.poses_after(board, piece, move))
   }
 

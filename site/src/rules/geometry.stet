@@ -77,12 +77,9 @@ proof fn ends_straddle(a: Segment, b: Segment, s: Int, t: Int, n: Int) {
 
   start = winding(b.from, b.to, a.from)
   end = winding(b.from, b.to, a.to)
-  (dx, dy) = (b.to.x - b.from.x, b.to.y - b.from.y)
-  x = a.from.x * (n - s) + a.to.x * s - b.from.x * n
-  y = a.from.y * (n - s) + a.to.y * s - b.from.y * n
-  prove x == dx * t and y == dy * t
-  prove dx * y - dy * x == 0
-  prove start * (n - s) + end * s == dx * y - dy * x
+
+  // This is n times the winding of the shared point.
+  prove start * (n - s) + end * s == 0
   blend_is_between(start, end, s, n)
 }
 

@@ -122,7 +122,5 @@ proof fn empty_when_clear(found: [Tangle], board: Board) {
         not found.has(:overrun(cord, panel)) and not does_overrun(board, cord, panel)
       }
     }
-  } else {
-    prove found.has(found[0]) and is_real(found[0], board)
   }
 }
