@@ -18,7 +18,7 @@ pub type Puzzle { pub readonly solution: Board, pub readonly start: Board }
   // The start is a clear layout that has only been rearranged, and it isn't clear any more.
   claim is_clear(@solution) and is_wired_alike(@start, @solution) and not is_clear(@start)
 
-// The same seed always gives the same puzzle. A try works about one time in five, at worst.
+// The same seed always gives the same puzzle. It keeps trying until a board works out.
 pub fn deal(plan: Plan, mischief: Mischief, seed: Int) -> Puzzle {
   var rng = random.new(seed)
   loop {
