@@ -70,3 +70,20 @@ test "the game goes on when nothing can be saved" {
   win_by_hints(tab)
   expect tab.is_visible("All lines clear")
 }
+
+// The first version of the page wrote this. Leave it as it is, since people still have such saves.
+const old_logbook: Str = embed "old_logbook.json"
+
+test "games that were won and saved by the first version are still won, with the same calls" {
+  tab = open_tab("/")
+  tab.store(:local, "logbook", old_logbook)
+  tab.reload()
+  expect tab.is_visible("All lines clear") and effort(tab) == "6 moves, 6 hints"
+  expect tab.texts(css(".calls .ends"))
+    == ["A–E", "C–E", "B–C", "B–D", "A–B", "A–C", "A–D", "A–F", "E–F"]
+  expect tab.texts(css("#call-0 .parties")) == ["Palace to Vicarage"]
+  expect tab.texts(css("#call-8 .parties")) == ["Belfry to Vicarage"]
+  tab.click("10 pm")
+  expect tab.is_visible("All lines clear") and effort(tab) == "4 moves, 4 hints"
+  expect center(tab, "B") == (1252.0, 456.0) and tab.texts(css("nav .cleared")) == ["10 pm"]
+}

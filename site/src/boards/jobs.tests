@@ -1,0 +1,59 @@
+// A save has a job and its poses, and the board is dealt again from the job. So what each job deals
+// is part of the saved data's format. If one of these tests fails, the change would rewire games
+// that people have saved. Give the new boards new jobs, and don't just paste in the new answers.
+import codec
+import sha256
+import ../rules/board { Board, Plug }
+import ../rules/names
+
+fn socket_name(plug: Plug) -> Text { "{names.panel_letter(plug.panel)}{plug.side + 1}" }
+
+// Each cord's two sockets, as they're labeled on the page.
+fn wiring(board: Board) -> Text {
+  board.cords.map(cord => "{socket_name(cord.from)}-{socket_name(cord.to)}").join(" ")
+}
+
+fn describe(board: Board) -> Text {
+  panels = board.panels.map(it => {
+    pose = it.pose
+    "{it.sides} {it.radius} {pose.x} {pose.y} {pose.turn} {pose.is_flipped}"
+  })
+
+  "{wiring(board)}: {panels.join(", ")}"
+}
+
+// This also covers the panels' shapes, the start that a best score was set from, and the layout
+// that hints lead to.
+fn fingerprint(jobs: [Job]) -> Text {
+  puzzles = jobs.map(job => job.deal())
+  text = puzzles.map(it => "{describe(it.start)}\n{describe(it.solution)}").join("\n")
+  codec.hex(sha256.sha256(text)[..8])
+}
+
+table released_wiring(shift: Shift) -> Str {
+  :ten_oclock    => "B1-D1 A5-B6 A1-D4 B5-C4 A4-C1"
+  :closing_time  => "C5-E2 B4-D1 A5-C4 A4-E1 A3-B3 A2-D2 B2-E5"
+  :midnight      => "A3-F5 C5-F1 A2-C4 A5-E2 A1-B4 D6-E3 B5-C3 B3-D4 A6-D5"
+  :small_hours   => "A4-B1 A3-C6 F5-G1 G2-H2 D2-H4 D3-F2 B5-C1 A2-H1 C5-E4 F1-H3 D1-E1 E5-H5"
+  :dead_of_night => "A4-D3 B1-J3 A2-B3 F1-G3 H1-I1 C1-D2 F3-J1 F2-I5 I4-J4 B2-C5 A3-C6 E3-H4 E4-I8 G2-I6 E1-G1 C2-I3"
+  :first_light   => "E3-F1 E4-I2 H3-J5 I3-J3 G2-I1 D2-F6 B3-C2 H2-K1 D3-E2 I4-L6 A2-J1 A4-C1 F5-K3 J4-K4 G1-L5 B2-L2 A1-B4 J2-L1"
+}
+
+test "the six shifts are dealt as they were when games were first saved" {
+  for shift in Shift.all {
+    expect wiring(Job.shift(shift).deal().start) == released_wiring(shift)
+  }
+
+  expect fingerprint(Shift.all.map(shift => Job.shift(shift))) == "e6cb5372d8061da8"
+}
+
+test "an overtime seed deals what it did when games were first saved" {
+  expect wiring(Job.overtime(:quiet, u32.max_value()).deal().start)
+    == "B2-D1 E3-F1 A5-F2 C4-F6 A4-D3 D2-F4 B3-F5 B4-C1 C3-E2"
+
+  // A small change to the dealer alters only some boards, so this takes many, from all over the
+  // range of seeds.
+  seeds = List.filled_by(40, i => u32.wrap(i * 2_654_435_761))
+  expect Traffic.all.map(traffic => fingerprint(seeds.map(seed => Job.overtime(traffic, seed))))
+    == ["1f4aa5a0f523fbe3", "daa7e848282db890", "4efbc860c03474c1"]
+}
