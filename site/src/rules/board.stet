@@ -27,9 +27,29 @@ pub type Board { pub readonly panels: List<Panel>, pub readonly cords: List<Cord
       not @cords[earlier].uses(@cords[later].from) and not @cords[earlier].uses(@cords[later].to)
     }
   }
+  // Once `wire` has given a board out, nothing rewires it.
+  claim every pub method { is_wired_alike(self, old self) }
+
+// The claims above share `fits` and `uses` with the code, so this says it again without them.
+spec fn can_be_wired(panels: [Panel], cords: [Cord]) -> Bool {
+  every later, cord in cords {
+    cord.from.panel != cord.to.panel
+      and is_free_socket(cord.from, panels, cords[..later])
+      and is_free_socket(cord.to, panels, cords[..later])
+  }
+}
+
+spec fn is_free_socket(plug: Plug, panels: [Panel], cords: [Cord]) -> Bool {
+  plug.panel < panels.size
+    and plug.side < panels[plug.panel].sides
+    and every cord in cords { cord.from != plug and cord.to != plug }
+}
 
 // This is none if a cord doesn't fit, or if two of them want the same socket.
 pub fn Board.wire(take panels: List<Panel>, cords: [Cord]) -> Board? {
+  claim (result is not none) == can_be_wired(panels, cords)
+  claim if result is some(board) { board.panels == panels and board.cords == cords }
+
   var board = Board { panels }
   for cord in cords {
     if not board.plug_in(cord) { return none }
@@ -54,11 +74,17 @@ pub spec fn is_wired_alike(a: Board, b: Board) -> Bool {
 
 pub fn Board.poses(self) -> List<Pose> { @panels.map(panel => panel.pose) }
 
+// So a claim about a board's wiring and its poses leaves nothing out.
+pub proof fn poses_settle_the_rest(a: Board, b: Board) {
+  require is_wired_alike(a, b) and a.poses() == b.poses()
+  claim a == b
+}
+
 // Every change to a board goes through here.
 pub fn Board.arrange(edit self, poses: [Pose]) {
   require poses.size == @panels.size
-  claim is_wired_alike(self, old self)
   claim every i in 0..poses.size { @panels[i].pose == poses[i] }
+  claim @poses() == poses
 
   @panels = List.filled_by(poses.size, i => Panel { ..@panels[i], pose: poses[i] })
 }

@@ -24,11 +24,26 @@ pub type Game {
 }
   // No call is ever unplugged: whatever is played, every cord is in the sockets that it began in.
   claim is_wired_alike(@board, @puzzle.start)
+  claim every method { @puzzle == old @puzzle }
+  // Nothing hides a hint, so a game that had one can't set a best score.
+  claim every method except [hint] { @hint_count == old @hint_count }
 
-pub fn Game.new(take puzzle: Puzzle) -> Game { Game { board: copy puzzle.start, puzzle } }
+pub fn Game.new(take puzzle: Puzzle) -> Game {
+  claim result.puzzle == puzzle and result.board == puzzle.start
+  claim result.move_count == 0 and result.hint_count == 0
+
+  Game { board: copy puzzle.start, puzzle }
+}
 
 // A standing for some other number of panels is ignored.
 pub fn Game.resume(take puzzle: Puzzle, standing: Standing) -> Game {
+  claim result.puzzle == puzzle
+  claim if standing.poses.size == puzzle.start.panels.size {
+    result.standing() == standing
+  } else {
+    result.board == puzzle.start and result.move_count == 0 and result.hint_count == 0
+  }
+
   if standing.poses.size != puzzle.start.panels.size { return Game(puzzle) }
   var board = copy puzzle.start
   board.arrange(standing.poses)
@@ -37,6 +52,12 @@ pub fn Game.resume(take puzzle: Puzzle, standing: Standing) -> Game {
 
 pub fn Game.standing(self) -> Standing {
   Standing { poses: @board.poses(), move_count: @move_count, hint_count: @hint_count }
+}
+
+pub proof fn resumes_as_it_was_left(game: Game) {
+  spec resumed = Game.resume(game.puzzle, game.standing())
+  claim resumed.board == game.board
+  claim resumed.move_count == game.move_count and resumed.hint_count == game.hint_count
 }
 
 // Any clear layout wins, and not only the one that the puzzle was made from.
@@ -49,6 +70,7 @@ pub fn Game.is_won(self) -> Bool {
 // The board as it would be after the move, to show while something is being dragged.
 pub fn Game.preview(self, piece: Piece, move: Move) -> Board {
   claim is_wired_alike(result, @puzzle.start)
+  claim result.poses() == moves.poses_after(@board, piece, move)
 
   var board = copy @board
   board.arrange(moves.poses_after(@board, piece, move))
@@ -56,11 +78,20 @@ pub fn Game.preview(self, piece: Piece, move: Move) -> Board {
 }
 
 pub fn Game.play(edit self, piece: Piece, move: Move) {
+  claim @board.poses() == moves.poses_after(old @board, piece, move)
+
+  // Letting go of a drag gives just the board that was being shown.
+  claim @board == (old self).preview(piece, move)
+  claim @move_count == old @move_count + Int(@board != old @board)
+
   _ = @advance(moves.poses_after(@board, piece, move))
 }
 
 // Plays one small step. A run of turns, or of slides, of the same piece counts as a single move.
 pub fn Game.nudge(edit self, piece: Piece, move: Move) {
+  claim @board.poses() == moves.poses_after(old @board, piece, move)
+  claim old @move_count <= @move_count <= old @move_count + 1
+
   poses = moves.poses_after(@board, piece, move)
   if @last_nudge is some((last_piece, last_move))
       and last_piece == piece
@@ -90,6 +121,16 @@ fn Game.advance(edit self, poses: [Pose]) -> Bool {
 // Puts one panel back as it was in the puzzle's own clear layout, and says which. Of the panels
 // that are out of place, it takes the one that leaves the fewest tangles.
 pub fn Game.hint(edit self) -> Size? {
+  claim (result is none) == tangles.is_clear(old @board)
+  claim @hint_count == old @hint_count + Int(result is not none)
+  claim if result is some(panel) {
+    panel < @board.panels.size
+      and @board.panels[panel].pose == @puzzle.solution.panels[panel].pose
+      and @board.panels[panel].pose != (old @board).panels[panel].pose
+  } else {
+    @board == old @board
+  }
+
   if @is_won() { return none }
   strays = List
     .filled_by(@board.panels.size, i => i)
