@@ -7,6 +7,8 @@ import ./moves { Move, Piece }
 import ./panel { Pose }
 import ./tangles
 
+const undo_limit = 1000
+
 data Snapshot { poses: List<Pose>, move_count: Size }
 
 // How a game was left. It has no cords in it, so no saved data can rewire a board.
@@ -19,7 +21,7 @@ pub type Game {
   pub readonly move_count: Size = 0,
   // Undo doesn't take a hint off the count, since the player has seen it.
   pub readonly hint_count: Size = 0,
-  history: History<Snapshot> = History<Snapshot>.new(),
+  history: History<Snapshot> = History<Snapshot>.new(max_steps: undo_limit),
   last_nudge: (Piece, Move)? = none,
 }
   // No call is ever unplugged: whatever is played, every cord is in the sockets that it began in.
@@ -27,6 +29,8 @@ pub type Game {
   claim every method { @puzzle == old @puzzle }
   // Nothing hides a hint, so a game that had one can't set a best score.
   claim every method except [hint] { @hint_count == old @hint_count }
+  claim @history.max_steps == undo_limit
+  claim if @last_nudge is not none { @history.can_undo() and not @history.can_redo() }
 
 pub fn Game.new(take puzzle: Puzzle) -> Game {
   claim result.puzzle == puzzle and result.board == puzzle.start
@@ -83,6 +87,7 @@ pub fn Game.play(edit self, piece: Piece, move: Move) {
   // Letting go of a drag gives just the board that was being shown.
   claim @board == (old self).preview(piece, move)
   claim @move_count == old @move_count + Int(@board != old @board)
+  claim if @board == old @board { identical(self, old self) } else { is_step_from(self, old self) }
 
   _ = @advance(moves.poses_after(@board, piece, move))
 }
@@ -91,6 +96,12 @@ pub fn Game.play(edit self, piece: Piece, move: Move) {
 pub fn Game.nudge(edit self, piece: Piece, move: Move) {
   claim @board.poses() == moves.poses_after(old @board, piece, move)
   claim old @move_count <= @move_count <= old @move_count + 1
+
+  // Undo takes back a whole run.
+  claim if @move_count > old @move_count { is_step_from(self, old self) }
+  claim if @move_count == old @move_count and @board != old @board {
+    @can_undo() and @step_behind() == old @step_behind()
+  }
 
   poses = moves.poses_after(@board, piece, move)
   if @last_nudge is some((last_piece, last_move))
@@ -131,6 +142,8 @@ pub fn Game.hint(edit self) -> Size? {
     @board == old @board
   }
 
+  claim if result is not none { is_step_from(self, old self) }
+
   if @is_won() { return none }
   strays = List
     .filled_by(@board.panels.size, i => i)
@@ -160,19 +173,52 @@ pub fn Game.can_undo(self) -> Bool { @history.can_undo() }
 pub fn Game.can_redo(self) -> Bool { @history.can_redo() }
 
 pub fn Game.undo(edit self) {
+  claim @snapshot() == old @step_behind()
+  claim if old @can_undo() { @can_redo() and @step_ahead() == old @snapshot() }
+  claim if not old @can_undo() { identical(self, old self) }
+
   var snapshot = @snapshot()
-  if @history.undo(edit snapshot) { @restore(snapshot) }
+  if not @history.undo(edit snapshot) { return }
+  @last_nudge = none
+  @restore(snapshot)
 }
 
 pub fn Game.redo(edit self) {
+  claim @snapshot() == old @step_ahead()
+  claim if old @can_redo() { @can_undo() and @step_behind() == old @snapshot() }
+  claim if not old @can_redo() { identical(self, old self) }
+
   var snapshot = @snapshot()
-  if @history.redo(edit snapshot) { @restore(snapshot) }
+  if not @history.redo(edit snapshot) { return }
+  @last_nudge = none
+  @restore(snapshot)
 }
 
-fn Game.snapshot(self) -> Snapshot { Snapshot { poses: @board.poses(), move_count: @move_count } }
+fn Game.snapshot(self) -> Snapshot {
+  claim result.poses == @board.poses() and result.move_count == @move_count
+
+  Snapshot { poses: @board.poses(), move_count: @move_count }
+}
 
 fn Game.restore(edit self, snapshot: Snapshot) {
   @board.arrange(snapshot.poses)
   @move_count = snapshot.move_count
-  @last_nudge = none
+}
+
+// These two are for the claims. They give what Undo and Redo would bring back from the history.
+fn Game.step_behind(self) -> Snapshot {
+  var history = copy @history, snapshot = @snapshot()
+  history.undo(edit snapshot)
+  snapshot
+}
+
+fn Game.step_ahead(self) -> Snapshot {
+  var history = copy @history, snapshot = @snapshot()
+  history.redo(edit snapshot)
+  snapshot
+}
+
+// Undo would put every panel, and the count of moves, back exactly as they were.
+spec fn is_step_from(game: Game, before: Game) -> Bool {
+  game.can_undo() and not game.can_redo() and game.step_behind() == before.snapshot()
 }

@@ -1,5 +1,7 @@
 import ../boards/puzzle
+import ../boards/shifts { Shift }
 import ../boards/sketch { Plan }
+import ./clusters
 
 fn new_game(seed: Int) -> Game {
   Game(puzzle.deal(Plan { panels: 6, cords: 9 }, :shuffling, seed))
@@ -77,4 +79,99 @@ test "hints on a shuffled board never put one panel on top of another" (seed: u8
     centers = game.board.poses().map(pose => pose.center())
     expect Set.of(centers).size == centers.size
   }
+}
+
+// There are few of these, so that nudges often come in runs, and some moves change nothing.
+type Target = lone_panel | member | whole_cluster
+type Push = left | far_left | round | nowhere | over
+type Step = play(Target, Push) | nudge(Target, Push) | hint | undo | redo | reload
+
+table move_of(push: Push) -> Move {
+  :left     => :slide(-25, 0)
+  :far_left => :slide(-5000, 0)
+  :round    => :turn(15)
+  :nowhere  => :turn(360)
+  :over     => :flip
+}
+
+fn piece_of(target: Target, board: Board) -> Piece {
+  match target {
+    :lone_panel => :panel(5)
+    :member => :panel(0)
+    :whole_cluster => :cluster(clusters.find(board)[0])
+  }
+}
+
+// Every layout so far, and the place among them that undo and redo have led to.
+data Diary { layouts: List<List<Pose>>, place: Size = 0, earlier_moves: Size = 0 }
+
+// Returns false if there's nothing new to write.
+fn Diary.write(edit self, poses: [Pose]) -> Bool {
+  if poses == @layouts[@place] { return false }
+  @layouts = @layouts[..@place + 1] + [poses]
+  @place += 1
+  true
+}
+
+test "however far it's taken, the history agrees with a plain list of layouts" (steps: List<Step>) {
+  var game = Game(Shift.small_hours.deal())
+  var diary = Diary { layouts: [game.board.poses()] }, run: (Target, Bool)? = none
+  for step in steps + List.filled(4, Step.undo) + List.filled(5, Step.redo) {
+    place = diary.place
+    match step {
+      :play(target, push) => {
+        piece = piece_of(target, game.board)
+        if diary.write(moves.poses_after(game.board, piece, move_of(push))) { run = none }
+        game.play(piece, move_of(push))
+      }
+      :nudge(target, push) => {
+        piece = piece_of(target, game.board)
+        poses = moves.poses_after(game.board, piece, move_of(push))
+        kind = if push is :over { none } else { some((target, push is :left | :far_left)) }
+        if kind is not none and run == kind {
+          diary.layouts[place] = poses
+        } else if diary.write(poses) {
+          run = kind
+        }
+
+        game.nudge(piece, move_of(push))
+      }
+      :hint => if game.hint() is not none {
+        expect diary.write(game.board.poses())
+        run = none
+      }
+      :undo => {
+        game.undo()
+        diary.place = max(0, place - 1)
+      }
+      :redo => {
+        game.redo()
+        diary.place = min(place + 1, diary.layouts.size - 1)
+      }
+      :reload => {
+        game = Game.resume(Shift.small_hours.deal(), json.decode(json.encode(game.standing())))
+        diary = Diary {
+          layouts: [diary.layouts[place]],
+          earlier_moves: diary.earlier_moves + place,
+        }
+
+        run = none
+      }
+    }
+
+    if step is :undo | :redo and diary.place != place { run = none }
+    expect game.board.poses() == diary.layouts[diary.place]
+    expect game.move_count == diary.earlier_moves + diary.place
+    expect game.can_undo() == (diary.place > 0)
+    expect game.can_redo() == (diary.place < diary.layouts.size - 1)
+  }
+}
+
+test "undo goes back a thousand moves, and no further" {
+  var game = new_game(1)
+  game.play(:panel(0), :flip)
+  flipped = game.board.poses()
+  for _ in 0..1000 { game.play(:panel(1), :turn(1)) }
+  while game.can_undo() { game.undo() }
+  expect game.board.poses() == flipped and game.move_count == 1
 }
