@@ -27,6 +27,8 @@ pub fn gap(a: Bearing, b: Bearing) -> Int { min(wrap(a - b), wrap(b - a)) }
 
 // Turns a point clockwise about the origin, and rounds it.
 pub fn rotate(point: Point, degrees: Int) -> Point {
+  // Proofs can't follow a sine, so the cases that a lone panel's moves rely on don't use one.
+  if degrees == 0 or point == Point { x: 0, y: 0 } { return point }
   (x, y, radians) = (F64(point.x), F64(point.y), F64(degrees).to_radians())
   Point.nearest(x * radians.cos() - y * radians.sin(), x * radians.sin() + y * radians.cos())
 }

@@ -36,6 +36,16 @@ pub fn Piece.center(self, board: Board) -> Point {
   }
 }
 
+spec fn sent(pose: Pose, move: Move) -> Pose {
+  match move {
+    :slide(dx, dy) => Pose { ..pose, x: on_board(pose.x + dx), y: on_board(pose.y + dy) }
+    :turn(degrees) => Pose { ..pose, turn: (pose.turn + degrees).floor_mod(360) }
+    :flip => pose.flipped()
+  }
+}
+
+spec fn on_board(place: Int) -> Int { max(margin, min(place, board_size - margin)) }
+
 // Every panel's pose after the move.
 pub fn poses_after(board: Board, piece: Piece, move: Move) -> List<Pose> {
   claim result.size == board.panels.size
@@ -53,6 +63,11 @@ pub fn poses_after(board: Board, piece: Piece, move: Move) -> List<Pose> {
     if piece == :panel(i) and move is :flip { result[i].turn == panel.pose.flipped().turn }
   }
 
+  // One panel goes exactly where it's sent, and stays where it is as it turns or flips.
+  claim every i, panel in board.panels {
+    if piece == :panel(i) { result[i] == sent(panel.pose, move) }
+  }
+
   motion = motion_of(board, piece, move)
   targets = board.panels.map(panel => motion.carry(panel.pose.center()))
   shift = shift_onto_board(targets, piece)
@@ -61,6 +76,13 @@ pub fn poses_after(board: Board, piece: Piece, move: Move) -> List<Pose> {
     if not piece.holds(i) { return pose }
     motion.orient(pose).moved_to(targets[i].x + shift.x, targets[i].y + shift.y)
   })
+}
+
+// So the player's moves can reach any layout, a panel at a time, and with it the puzzle's own.
+pub proof fn three_moves_reach_any_pose(from: Pose, to: Pose) {
+  spec faced = if from.is_flipped == to.is_flipped { from } else { sent(from, :flip) }
+  spec turned = sent(faced, :turn(to.turn - faced.turn))
+  claim sent(turned, :slide(to.x - from.x, to.y - from.y)) == to
 }
 
 // A rigid motion. It mirrors from left to right if asked, turns about the pivot, and then slides.
@@ -102,8 +124,22 @@ fn Motion.carry(self, point: Point) -> Point {
 
 // A piece that would hang over an edge is pushed back as a whole, so that it keeps its shape.
 fn shift_onto_board(targets: [Point], piece: Piece) -> Point {
+  claim every i, target in targets {
+    if piece == :panel(i) {
+      target.x + result.x == on_board(target.x) and target.y + result.y == on_board(target.y)
+    }
+  }
+
   var xs = List<Int>(), ys = List<Int>()
   for i, target in targets {
+    invariant if piece is :panel(only) {
+      if only < i {
+        xs == [targets[only].x] and ys == [targets[only].y]
+      } else {
+        xs.is_empty() and ys.is_empty()
+      }
+    }
+
     if not piece.holds(i) { continue }
     xs.push(target.x)
     ys.push(target.y)
