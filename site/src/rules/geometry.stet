@@ -1,5 +1,6 @@
 // Plane geometry on whole numbers, so that whether two things touch never depends on rounding.
 // As in SVG, y grows downward.
+part proofs/segments
 
 // This is far more room than a board needs, and little enough that no product overflows.
 const farthest = 100_000
@@ -27,8 +28,39 @@ pub fn midpoint(a: Point, b: Point) -> Point {
 
 pub fn distance(a: Point, b: Point) -> F64 { F64(b.x - a.x).hypot(F64(b.y - a.y)) }
 
+// The point (x / scale, y / scale). Claims use it for the points between the whole numbers.
+pub spec data ExactPoint { x: Int, y: Int, scale: Int }
+
+// The point that's s/n of the way along.
+pub spec fn Segment.at(self, s: Int, n: Int) -> ExactPoint {
+  ExactPoint { x: @from.x * (n - s) + @to.x * s, y: @from.y * (n - s) + @to.y * s, scale: n }
+}
+
+// How far to go along each of two segments, as the fractions s/n and t/n.
+spec data Ways { s: Int, t: Int, n: Int }
+
+spec fn lead_to_same_point(a: Segment, b: Segment, ways: Ways) -> Bool {
+  opaque
+  ways.n > 0
+    and 0 <= ways.s <= ways.n
+    and 0 <= ways.t <= ways.n
+    and a.at(ways.s, ways.n) == b.at(ways.t, ways.n)
+}
+
+// What it means for two segments to touch, with nothing of how `meets` works it out.
+pub spec fn share_a_point(a: Segment, b: Segment) -> Bool {
+  opaque
+  any ways: Ways { lead_to_same_point(a, b, ways) }
+}
+
 // Whether two segments have any point in common. An end that only touches counts.
 pub fn Segment.meets(self, other: Segment) -> Bool {
+  claim result == share_a_point(self, other) by { meeting_is_exact(self, other) }
+
+  @passes_crossing_test(other)
+}
+
+fn Segment.passes_crossing_test(self, other: Segment) -> Bool {
   spans_overlap(@from.x, @to.x, other.from.x, other.to.x)
     and spans_overlap(@from.y, @to.y, other.from.y, other.to.y)
     and @reaches_line_of(other)
@@ -54,36 +86,4 @@ pub fn Segment.touches(self, edges: [Segment]) -> Bool {
 fn is_inside(point: Point, edges: [Segment]) -> Bool {
   edges.all(edge => winding(edge.from, edge.to, point) > 0)
     or edges.all(edge => winding(edge.from, edge.to, point) < 0)
-}
-
-// No crossing is ever missed. If going s/n of the way along one segment and t/n of the way along
-// another brings you to the same point, then `meets` says that they meet.
-pub proof fn shared_point_is_found(a: Segment, b: Segment, s: Int, t: Int, n: Int) {
-  require n > 0 and 0 <= s <= n and 0 <= t <= n
-  require a.from.x * (n - s) + a.to.x * s == b.from.x * (n - t) + b.to.x * t
-  require a.from.y * (n - s) + a.to.y * s == b.from.y * (n - t) + b.to.y * t
-  claim a.meets(b)
-
-  ends_straddle(a, b, s, t, n)
-  ends_straddle(b, a, t, s, n)
-}
-
-// The shared point is on b's line, and its winding is a blend of the windings of a's two ends.
-proof fn ends_straddle(a: Segment, b: Segment, s: Int, t: Int, n: Int) {
-  require n > 0 and 0 <= s <= n
-  require a.from.x * (n - s) + a.to.x * s == b.from.x * (n - t) + b.to.x * t
-  require a.from.y * (n - s) + a.to.y * s == b.from.y * (n - t) + b.to.y * t
-  claim a.reaches_line_of(b)
-
-  start = winding(b.from, b.to, a.from)
-  end = winding(b.from, b.to, a.to)
-
-  // This is n times the winding of the shared point.
-  prove start * (n - s) + end * s == 0
-  blend_is_between(start, end, s, n)
-}
-
-proof fn blend_is_between(start: Int, end: Int, s: Int, n: Int) {
-  require n > 0 and 0 <= s <= n and start * (n - s) + end * s == 0
-  claim min(start, end) <= 0 <= max(start, end)
 }
