@@ -1,5 +1,6 @@
 // Plane geometry on whole numbers, so that whether two things touch never depends on rounding.
 // As in SVG, y grows downward.
+part proofs/polygons
 part proofs/segments
 
 // This is far more room than a board needs, and little enough that no product overflows.
@@ -75,6 +76,52 @@ fn Segment.reaches_line_of(self, other: Segment) -> Bool {
   start = winding(other.from, other.to, @from)
   end = winding(other.from, other.to, @to)
   min(start, end) <= 0 <= max(start, end)
+}
+
+// Positive on the inner side of a polygon's edge, zero on its line, and negative beyond it. The
+// edges run clockwise, unless `is_backward`.
+pub spec fn depth(edge: Segment, is_backward: Bool, point: ExactPoint) -> Int {
+  opaque
+  right = (edge.to.x - edge.from.x) * (point.y - edge.from.y * point.scale)
+    - (edge.to.y - edge.from.y) * (point.x - edge.from.x * point.scale)
+  if is_backward { -right } else { right }
+}
+
+pub spec fn Point.exact(self) -> ExactPoint { ExactPoint { x: @x, y: @y, scale: 1 } }
+
+pub spec fn following(position: Int, size: Int) -> Int {
+  if position + 1 == size { 0 } else { position + 1 }
+}
+
+// The edges join up, and each corner is on the inner side of every edge but its own two.
+pub spec fn is_convex(edges: [Segment], is_backward: Bool) -> Bool {
+  opaque
+  edges.size >= 3
+    and (every i in 0..edges.size { edges[i].to == edges[following(i, edges.size)].from })
+    and every i in 0..edges.size {
+      every j in 0..edges.size {
+        j == i
+          or j == following(i, edges.size)
+          or depth(edges[i], is_backward, edges[j].from.exact()) > 0
+      }
+    }
+}
+
+// A convex polygon, with its rim, is all the points that are beyond none of its edges.
+pub spec fn covers(edges: [Segment], is_backward: Bool, point: ExactPoint) -> Bool {
+  every edge in edges { depth(edge, is_backward, point) >= 0 }
+}
+
+pub spec data Fraction { s: Int, n: Int }
+
+pub spec fn is_covered_at(
+  line: Segment,
+  part: Fraction,
+  edges: [Segment],
+  is_backward: Bool,
+) -> Bool {
+  opaque
+  part.n > 0 and 0 <= part.s <= part.n and covers(edges, is_backward, line.at(part.s, part.n))
 }
 
 // Whether the segment has any point in or on the convex polygon that has these edges.
