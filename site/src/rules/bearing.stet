@@ -5,7 +5,7 @@ import ./geometry { Point }
 pub type Bearing = Int where 0 <= it < 360
 pub type Radius = Int where 100 <= it <= 200
 
-const cosine_scale = 10_000
+pub const cosine_scale = 10_000
 type Cosine = Int where 0 <= it <= cosine_scale
 
 const cosines: List<Cosine> = List.filled_by(
@@ -47,6 +47,27 @@ fn across(length: Radius, direction: Bearing) -> Int {
 
 fn leg(length: Radius, degrees: Int) -> Int {
   2 * ((length * cosines[degrees] + cosine_scale) / (2 * cosine_scale))
+}
+
+// The step of length `cosine_scale`, which every other step is a rounded part of.
+pub fn long_step(direction: Bearing) -> Point {
+  Point { x: cosine(direction), y: cosine(wrap(direction - 90)) }
+}
+
+fn cosine(direction: Bearing) -> Int {
+  from_right = min(direction, 360 - direction)
+  if from_right == 90 { return 0 }
+  if from_right < 90 { cosines[from_right] } else { -cosines[180 - from_right] }
+}
+
+// Rounding moves a step by no more than one, across or down.
+pub spec fn is_rounded_from(rounded: Int, length: Int, long: Int) -> Bool {
+  long.abs() <= cosine_scale and (rounded * cosine_scale - length * long).abs() <= cosine_scale
+}
+
+pub proof fn step_is_near(length: Radius, direction: Bearing) {
+  claim is_rounded_from(step(length, direction).x, length, long_step(direction).x)
+  claim is_rounded_from(step(length, direction).y, length, long_step(direction).y)
 }
 
 pub proof fn mirrored_step(length: Radius, direction: Bearing, mirrored: Bearing) {

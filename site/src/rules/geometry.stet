@@ -27,6 +27,10 @@ pub fn midpoint(a: Point, b: Point) -> Point {
   Point { x: (a.x + b.x).floor_div(2), y: (a.y + b.y).floor_div(2) }
 }
 
+pub spec fn is_halfway(point: Point, line: Segment) -> Bool {
+  2 * point.x == line.from.x + line.to.x and 2 * point.y == line.from.y + line.to.y
+}
+
 pub fn distance(a: Point, b: Point) -> F64 { F64(b.x - a.x).hypot(F64(b.y - a.y)) }
 
 // The point (x / scale, y / scale). Claims use it for the points between the whole numbers.

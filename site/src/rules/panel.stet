@@ -1,5 +1,7 @@
 // A jack panel is a regular polygon with one socket in the middle of each side. A socket is known
 // by the number of its side, so no move can change which sockets are next to each other.
+part proofs/corners
+
 import json { Json }
 import ./bearing { Bearing, Radius }
 import ./geometry { Point, Segment, distance, midpoint, winding }
@@ -69,6 +71,17 @@ pub fn Panel.faces(self, side: Side, target: Point) -> Bool {
   edge = @edge(side)
   lean = winding(edge.from, edge.to, target)
   if @pose.is_flipped { lean > 0 } else { lean < 0 }
+}
+
+// Wherever a panel is, and however it's turned, its sockets run clockwise by their numbers on its
+// front, and anticlockwise on its back. So only a flip changes their order.
+pub proof fn sockets_run_in_order(panel: Panel, a: Side, b: Side, c: Side) {
+  require a < b < c < panel.sides
+
+  spec order = winding(panel.socket(a), panel.socket(b), panel.socket(c))
+  claim if panel.pose.is_flipped { order < 0 } else { order > 0 }
+
+  sockets_follow_corners(panel, a, b, c)
 }
 
 // A flip puts each socket at its exact mirror image.
