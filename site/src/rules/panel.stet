@@ -4,7 +4,7 @@ part proofs/corners
 
 import json { Json }
 import ./bearing { Bearing, Radius }
-import ./geometry { Point, Segment, distance, midpoint, winding }
+import ./geometry { Fraction, Point, Segment, distance, midpoint, winding }
 
 pub const board_size = 2000
 
@@ -54,20 +54,50 @@ pub fn Panel.edge(self, side: Int) -> Segment {
   Segment { from: @corner(side), to: @corner(side + 1) }
 }
 
-pub fn Panel.edges(self) -> List<Segment> { List.filled_by(@sides, side => @edge(side)) }
+pub fn Panel.edges(self) -> List<Segment> {
+  claim never panics
 
-pub fn Panel.socket(self, side: Side) -> Point { midpoint(@corner(side), @corner(side + 1)) }
+  List.filled_by(@sides, side => @edge(side))
+}
+
+pub fn Panel.socket(self, side: Side) -> Point {
+  claim never panics
+
+  midpoint(@corner(side), @corner(side + 1))
+}
 
 // Whether two panels overlap, or leave too little room between them to see their cords.
 pub fn Panel.is_close_to(self, other: Panel) -> Bool {
   distance(@pose.center(), other.pose.center()) < F64(@radius + other.radius + elbow_room)
 }
 
-pub fn Panel.touches(self, line: Segment) -> Bool { line.touches(@edges()) }
+// Whether the point that's this part of the way along the line is on the panel, or on its rim.
+pub spec fn Panel.is_under(self, line: Segment, part: Fraction) -> Bool {
+  geometry.is_covered_at(line, part, @edges(), @pose.is_flipped)
+}
+
+pub fn Panel.touches(self, line: Segment) -> Bool {
+  claim result == any part: Fraction { @is_under(line, part) } by {
+    is_convex(self)
+    geometry.touching_is_exact(line, @edges(), @pose.is_flipped)
+  }
+
+  line.touches(@edges())
+}
 
 // Whether a straight cord from this side's socket to `target` leaves the panel at once. Otherwise
 // it runs back over the panel, or along its edge.
 pub fn Panel.faces(self, side: Side, target: Point) -> Bool {
+  spec cord = Segment { from: @socket(side), to: target }
+  claim if side < @sides {
+    result == not any part: Fraction { part.s != 0 and @is_under(cord, part) }
+  } by {
+    is_convex(self)
+    socket_is_halfway(self, side)
+    geometry.depth_is_winding(@edge(side), @pose.is_flipped, target)
+    geometry.leaving_is_exact(cord, @edges(), @pose.is_flipped, side)
+  }
+
   edge = @edge(side)
   lean = winding(edge.from, edge.to, target)
   if @pose.is_flipped { lean > 0 } else { lean < 0 }

@@ -35,3 +35,13 @@ test "a socket faces what's beyond its side, and not what's behind it or in line
 }
 
 expect square.pose.moved_to(-40, 9000) == Pose { x: 200, y: 1800 }
+
+// The proofs about running across a panel take its corners as they are.
+test "a panel's corners are those of a regular polygon, to within rounding" (panel: Panel) {
+  for number in 0..panel.sides {
+    around = F64(360 * number / panel.sides) * if panel.pose.is_flipped { -1.0 } else { 1.0 }
+    (angle, radius) = ((F64(panel.pose.turn) + around).to_radians(), F64(panel.radius))
+    expect F64(panel.corner(number).x - panel.pose.x).is_near(radius * angle.cos(), 1.02)
+    expect F64(panel.corner(number).y - panel.pose.y).is_near(radius * angle.sin(), 1.02)
+  }
+}

@@ -29,3 +29,10 @@ test "an outline has the board's own sockets, and shows its back once it's flipp
     expect socket(drawn, line.from) == Spot.at(board.socket(line.from))
   }
 }
+
+test "a panel of any shape is drawn with the edges and sockets that it's judged by" (panel: Panel) {
+  drawn = outlines(wired([panel], []))[0]
+  expect drawn.corners == panel.edges().map(edge => Spot.at(edge.from))
+  expect drawn.shows_back() == panel.pose.is_flipped
+  for side in 0..panel.sides { expect drawn.socket(side) == Spot.at(panel.socket(side)) }
+}

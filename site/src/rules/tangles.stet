@@ -1,7 +1,7 @@
 // The rule for winning: no cord may touch another cord, or run across a panel.
 import ./board { Board, Cord }
-import ./geometry { Segment }
-import ./panel { Panel }
+import ./geometry { Fraction, Point, Segment, share_a_point }
+import ./panel { Panel, Side }
 
 pub type Tangle = crossing(first: Int, second: Int) | overrun(cord: Int, panel: Int)
 
@@ -12,22 +12,56 @@ pub fn Tangle.involves(self, cord: Int) -> Bool {
   }
 }
 
+// What it means to run across a panel: some point of the cord is on it, apart from an end that's
+// plugged into it.
+spec fn lies_on(cord: Cord, line: Segment, panel: Panel, position: Int) -> Bool {
+  opaque
+  any part: Fraction {
+    panel.is_under(line, part)
+      and not (part.s == 0 and cord.from.panel == position)
+      and not (part.s == part.n and cord.to.panel == position)
+  }
+}
+
 // A cord always touches the two panels that it's plugged into, so it only runs across one of those
 // if its socket faces the wrong way.
 fn runs_across(cord: Cord, line: Segment, panel: Panel, position: Int) -> Bool {
+  proved require cord.from.panel != cord.to.panel
+  proved require if cord.from.panel == position { is_plugged(line.from, panel, cord.from.side) }
+  proved require if cord.to.panel == position { is_plugged(line.to, panel, cord.to.side) }
+  claim result == lies_on(cord, line, panel, position) by { runs_both_ways(line, panel) }
+
   if cord.from.panel == position { return not panel.faces(cord.from.side, line.to) }
   if cord.to.panel == position { return not panel.faces(cord.to.side, line.from) }
   panel.touches(line)
 }
 
+spec fn is_plugged(end: Point, panel: Panel, side: Side) -> Bool {
+  side < panel.sides and end == panel.socket(side)
+}
+
+proof fn runs_both_ways(line: Segment, panel: Panel) {
+  spec back = Segment { from: line.to, to: line.from }
+  claim (any part: Fraction { part.s != part.n and panel.is_under(line, part) })
+    == any part: Fraction { part.s != 0 and panel.is_under(back, part) }
+
+  prove every part: Fraction {
+    panel.is_under(line, part) == panel.is_under(back, Fraction { s: part.n - part.s, n: part.n })
+  }
+
+  prove every part: Fraction {
+    panel.is_under(back, part) == panel.is_under(line, Fraction { s: part.n - part.s, n: part.n })
+  }
+}
+
 spec fn do_cross(board: Board, a: Int, b: Int) -> Bool {
   opaque
-  board.line(board.cords[a]).meets(board.line(board.cords[b]))
+  share_a_point(board.line(board.cords[a]), board.line(board.cords[b]))
 }
 
 spec fn does_overrun(board: Board, cord: Int, panel: Int) -> Bool {
   opaque
-  runs_across(board.cords[cord], board.line(board.cords[cord]), board.panels[panel], panel)
+  lies_on(board.cords[cord], board.line(board.cords[cord]), board.panels[panel], panel)
 }
 
 pub spec fn is_clear(board: Board) -> Bool {

@@ -353,3 +353,63 @@ proof fn depth_locates(point: ExactPoint, before: Segment, edge: Segment, is_bac
   spec found = edge.at(depth(before, is_backward, point), point.scale * height)
   claim found.x == point.x * height and found.y == point.y * height
 }
+
+// From the middle of an edge, a segment leaves the polygon at once just if it heads beyond that
+// edge.
+pub proof fn leaving_is_exact(line: Segment, edges: [Segment], is_backward: Bool, side: Int) {
+  require is_convex(edges, is_backward) and 0 <= side < edges.size
+  require is_halfway(line.from, edges[side])
+  claim (depth(edges[side], is_backward, line.to.exact()) >= 0) == any part: Fraction {
+    part.s != 0 and is_covered_at(line, part, edges, is_backward)
+  }
+
+  middle_is_behind(line.from, edges, is_backward, side, side)
+  prove every part: Fraction {
+    if part.s != 0 and is_covered_at(line, part, edges, is_backward) {
+      corner_depth(edges[side], is_backward, line.to) >= 0
+    }
+  } by {
+    depth_blends(edges[side], is_backward, line, part.s, part.n)
+  }
+
+  if corner_depth(edges[side], is_backward, line.to) >= 0 {
+    // A short enough step can't get past any other edge.
+    prove every i in 0..edges.size {
+      depth(edges[i], is_backward, line.at(1, deepest + 1)) >= 0
+    } by {
+      middle_is_behind(line.from, edges, is_backward, side, i)
+      depth_is_limited(edges[i], is_backward, line.to)
+      depth_blends(edges[i], is_backward, line, 1, deepest + 1)
+    }
+
+    prove is_covered_at(line, Fraction { s: 1, n: deepest + 1 }, edges, is_backward)
+  }
+}
+
+const deepest = 8 * farthest * farthest
+
+proof fn depth_is_limited(edge: Segment, is_backward: Bool, point: Point) {
+  claim corner_depth(edge, is_backward, point) >= -deepest
+
+  depth_is_winding(edge, is_backward, point)
+}
+
+proof fn middle_is_behind(
+  middle: Point,
+  edges: [Segment],
+  is_backward: Bool,
+  side: Int,
+  other: Int,
+) {
+  require is_convex(edges, is_backward) and 0 <= side < edges.size and 0 <= other < edges.size
+  require is_halfway(middle, edges[side])
+
+  spec behind = corner_depth(edges[other], is_backward, middle)
+  claim if other == side { behind == 0 } else { behind > 0 }
+
+  edge_is_behind(edges, is_backward, side, other)
+  prove edges.size >= 3
+  prove 2 * behind
+    == corner_depth(edges[other], is_backward, edges[side].from)
+      + corner_depth(edges[other], is_backward, edges[side].to)
+}
