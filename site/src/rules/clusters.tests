@@ -1,4 +1,6 @@
-import ./helpers { cord, square, wired }
+import ./helpers {
+  cord, north_east, north_west, south_east, south_west, square, twisted_ladder, wired,
+}
 
 fn groups(panel_count: Size, pairs: [(Size, Size)]) -> List<List<Size>> {
   var used = List.filled(panel_count, 0), cords = List<Cord>()
@@ -25,4 +27,14 @@ test "one panel on two cords isn't a cluster" { expect groups(4, diamond) == [] 
 test "both halves of an even split are clusters" {
   halves = groups(6, [(0, 1), (1, 2), (2, 0), (3, 4), (4, 5), (5, 3), (0, 3), (1, 4)])
   expect halves == [[0, 1, 2], [3, 4, 5]]
+}
+
+test "a cluster's plugs are its own ends of the two cords" {
+  expect find(twisted_ladder())
+      .filter(cluster => cluster.members == [0, 1] or cluster.members == [2, 3])
+      .map(cluster => cluster.plugs)
+    == [
+      (Plug { panel: 0, side: south_east }, Plug { panel: 1, side: north_east }),
+      (Plug { panel: 3, side: north_west }, Plug { panel: 2, side: south_west }),
+    ]
 }
