@@ -1,9 +1,9 @@
 // What a player can do: slide, turn or flip either one panel or a whole cluster.
 import ./bearing
-import ./board { Board }
+import ./board { Board, Plug }
 import ./clusters { Cluster }
-import ./geometry { Point, midpoint }
-import ./panel { Pose, board_size, margin }
+import ./geometry { Point, distance, midpoint }
+import ./panel { Panel, Pose, board_size, margin }
 
 // How many degrees one press of a turn button is worth.
 pub const turn_step = 15
@@ -46,6 +46,18 @@ spec fn sent(pose: Pose, move: Move) -> Pose {
 
 spec fn on_board(place: Int) -> Int { max(margin, min(place, board_size - margin)) }
 
+fn is_at_edge(pose: Pose) -> Bool {
+  min(pose.x, pose.y) == margin or max(pose.x, pose.y) == board_size - margin
+}
+
+// Rounding to whole units can cost five of them. The mirror is set to the nearest degree, which can
+// cost another 1/114 of the distance between the sockets.
+fn takes_place_of(plug: Plug, other: Plug, board: Board, poses: [Pose]) -> Bool {
+  landed = Panel { ..board.panels[plug.panel], pose: poses[plug.panel] }.socket(plug.side)
+  distance(landed, board.socket(other))
+    <= 5.0 + distance(board.socket(plug), board.socket(other)) / 114.0
+}
+
 // Every panel's pose after the move.
 pub fn poses_after(board: Board, piece: Piece, move: Move) -> List<Pose> {
   claim result.size == board.panels.size
@@ -66,6 +78,31 @@ pub fn poses_after(board: Board, piece: Piece, move: Move) -> List<Pose> {
   // One panel goes exactly where it's sent, and stays where it is as it turns or flips.
   claim every i, panel in board.panels {
     if piece == :panel(i) { result[i] == sent(panel.pose, move) }
+  }
+
+  // A cluster's panels all turn by the same angle, or are mirrored in the same direction.
+  claim every i, panel in board.panels {
+    if piece.holds(i) and move is not :flip { result[i].turn == sent(panel.pose, move).turn }
+  }
+
+  claim if piece is :cluster(cluster) and move is :flip {
+    spec across = bearing.between(board.socket(cluster.plugs.0), board.socket(cluster.plugs.1))
+    every i, panel in board.panels {
+      if piece.holds(i) {
+        result[i].turn == (180 + 2 * across - panel.pose.turn).floor_mod(360)
+      }
+    }
+  }
+
+  // Turning over a cluster swaps its two sockets, unless the edge of the board pushes it back.
+  // This is only tested, since a proof can't follow the sines.
+  tested claim if piece is :cluster(cluster)
+      and move is :flip
+      and piece.holds(cluster.plugs.0.panel)
+      and piece.holds(cluster.plugs.1.panel)
+      and cluster.members.all(member => not is_at_edge(result[member])) {
+    takes_place_of(cluster.plugs.0, cluster.plugs.1, board, result)
+      and takes_place_of(cluster.plugs.1, cluster.plugs.0, board, result)
   }
 
   motion = motion_of(board, piece, move)

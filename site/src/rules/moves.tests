@@ -1,5 +1,6 @@
+import random
+import ../boards/shifts { Shift }
 import ./clusters
-import ./geometry { distance }
 import ./helpers { twisted_ladder }
 import ./tangles
 
@@ -59,4 +60,37 @@ test "a flip, a turn and a slide take a panel from any pose to any other" (from:
   board.arrange(poses_after(board, :panel(0), :turn(to.turn - board.panels[0].pose.turn)))
   board.arrange(poses_after(board, :panel(0), :slide(to.x - from.x, to.y - from.y)))
   expect board.panels[0].pose == to
+}
+
+test "turning over a cluster swaps its sockets however it lies, and the edge pushes both alike" {
+  var board = each(Shift.small_hours, Shift.dead_of_night, Shift.first_light).deal().start
+  var rng = random.new(1), pushed = 0, free = 0
+  for cluster in clusters.find(board) {
+    for _ in 0..300 {
+      // No two panels are more than 1,560 apart, so the cluster fits at any angle.
+      (left, top) = (rng.between(200, 700), rng.between(200, 700))
+      board.arrange(board.poses().map(_ => Pose {
+        x: left + rng.below(1100),
+        y: top + rng.below(1100),
+        turn: rng.below(360),
+        is_flipped: rng.chance(0.5),
+      }))
+
+      (first, second) = (board.socket(cluster.plugs.0), board.socket(cluster.plugs.1))
+      board.arrange(poses_after(board, :cluster(cluster), :flip))
+      (new_first, new_second) = (board.socket(cluster.plugs.0), board.socket(cluster.plugs.1))
+      slack = 5.0 + distance(first, second) / 114.0
+      if cluster.members.any(member => is_at_edge(board.panels[member].pose)) {
+        pushed += 1
+        first_push = Point { x: new_first.x - second.x, y: new_first.y - second.y }
+        second_push = Point { x: new_second.x - first.x, y: new_second.y - first.y }
+        expect distance(first_push, second_push) <= 2.0 * slack
+      } else {
+        free += 1
+        expect distance(new_first, second) <= slack and distance(new_second, first) <= slack
+      }
+    }
+  }
+
+  expect pushed >= 20 and free >= 100
 }
