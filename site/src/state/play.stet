@@ -78,8 +78,16 @@ fn change_smoothly(make_change: fn(edit Game)) {
 }
 
 fn save() {
-  (current, standing, is_clear) = (@job, @game.standing(), @game.is_won())
+  (current, standing, is_clear) = (@job, @game.standing(), @is_won)
   @saved.change(it => it.write(current, standing, is_clear))
+}
+
+// A key can clear the layout that's under a drag. That becomes a win, without any further change to
+// the game, if the drag is given up or the page is reloaded.
+task save_late_win {
+  run while @is_won
+
+  save()
 }
 
 pub fn open(job: Job) {

@@ -1,4 +1,4 @@
-import test_tabs { css, open_blank_tab, open_tab, wait }
+import test_tabs { BrowserTab, css, open_blank_tab, open_tab, wait }
 import ../inspector { center, corners, effort, focus_panel, pull, tangle_count, win_by_hints }
 
 with test_tabs
@@ -86,4 +86,38 @@ test "games that were won and saved by the first version are still won, with the
   tab.click("10 pm")
   expect tab.is_visible("All lines clear") and effort(tab) == "4 moves, 4 hints"
   expect center(tab, "B") == (1252.0, 456.0) and tab.texts(css("nav .cleared")) == ["10 pm"]
+}
+
+// The first shift's clear layout, but for one flip of panel A.
+const one_flip_short = """
+  \{"current":\{"shift":"ten_oclock"\},"entries":[\{"job":\{"shift":"ten_oclock"\},"standing":\{
+  "poses":[\{"x":592,"y":1525,"turn":266\},\{"x":1252,"y":456,"turn":150\},
+  \{"x":1623,"y":1545,"turn":217,"is_flipped":true\},\{"x":419,"y":603,"turn":33,"is_flipped":true\}],
+  "move_count":4,"hint_count":0\}\}]\}
+  """
+
+// The layout under the drag is then clear, and the one that's shown isn't.
+fn flip_while_dragging() -> BrowserTab {
+  tab = open_tab("/")
+  tab.store(:local, "logbook", one_flip_short)
+  tab.reload()
+  pull(tab, center(tab, "A"), (1800.0, 200.0))
+  tab.press("f")
+  wait(1s)
+  expect tangle_count(tab) > 0 and effort(tab) == "5 moves"
+  tab
+}
+
+test "a flip in the middle of a drag wins nothing if the panel is dropped in a tangle" {
+  tab = flip_while_dragging()
+  tab.pointer_up()
+  expect tangle_count(tab) > 0 and effort(tab) == "6 moves"
+  expect tab.count(css("nav .cleared")) == 0 and tab.count(css("#best")) == 0
+}
+
+test "a flip in the middle of a drag wins once the drag is given up" {
+  tab = flip_while_dragging()
+  each(tab.press("escape"), tab.fire_event(css("#board"), "lostpointercapture"), tab.reload())
+  expect tab.is_visible("All lines clear") and tab.texts(css("nav .cleared")) == ["10 pm"]
+  expect tab.texts(css("#best")) == ["Your best is 5 moves, with no hints."]
 }
