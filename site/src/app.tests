@@ -1,5 +1,5 @@
-import test_tabs { css, open_tab }
-import ./inspector { expect_honest_figures }
+import test_tabs { css, open_tab, wait }
+import ./inspector { center, effort, expect_honest_figures, focus_panel, pull, wiring }
 
 with test_tabs
 
@@ -28,4 +28,27 @@ test "random use never breaks the page, or parts its figures from its drawing" {
   tab.run_random_steps(60)
   tab.reload()
   expect_honest_figures(tab)
+}
+
+test "every cord is drawn in the same two sockets after every kind of change" {
+  set_time_limit(120s)
+  dealt = "A4-B1 A3-C6 F5-G1 G2-H2 D2-H4 D3-F2 B5-C1 A2-H1 C5-E4 F1-H3 D1-E1 E5-H5"
+  tab = open_tab("/")
+  tab.set_reduced_motion(true)
+  tab.click("2 am")
+  focus_panel(tab, "A")
+  for key in ["f", "e", "left", "c", "g", "q", "h", "ctrl+z", "ctrl+shift+z"] {
+    tab.press(key)
+    expect wiring(tab) == dealt
+  }
+
+  pull(tab, center(tab, "D"), (1000.0, 1000.0))
+  expect wiring(tab) == dealt
+  tab.pointer_up()
+  tab.reload()
+  expect wiring(tab) == dealt and effort(tab) == "7 moves, 1 hint"
+  tab.click("Start over")
+  tab.click("Yes, start over")
+  wait(1s)
+  expect wiring(tab) == dealt and effort(tab) == "0 moves"
 }

@@ -147,3 +147,19 @@ pub fn middles(tab: BrowserTab, selector: Str) -> List<Xy> {
     )
   )
 }
+
+// Each cord's two sockets, such as "B1-D1", going by which sides' middles its ends are drawn at.
+pub fn wiring(tab: BrowserTab) -> Text {
+  var sockets = List<(Xy, Text)>()
+  for letter in tab.texts(css(".panel .letter")) {
+    outline = corners(tab, letter)
+    for side, (x, y) in outline {
+      next = outline[(side + 1) % outline.size]
+      sockets.push((((x + next.0) / 2.0, (y + next.1) / 2.0), "{letter}{side + 1}"))
+    }
+  }
+
+  cords(tab)
+    .map(ends => ends.flat_map(end => sockets.filter(it => it.0 == end).map(it => it.1)).join("-"))
+    .join(" ")
+}

@@ -55,9 +55,10 @@ test "a double click flips a panel into its mirror image" {
 test "the wheel turns the panel that's under the pointer" {
   tab = open_tab("/")
   before = heading(tab, "B")
-  tab.scroll_by(css("[data-panel=B]"), 0.0, -120.0)
+  (amount, degrees) = each((-120.0, -15.0), (120.0, 15.0))
+  tab.scroll_by(css("[data-panel=B]"), 0.0, amount)
   wait(1s)
-  expect has_turned(tab, "B", before, -15.0)
+  expect has_turned(tab, "B", before, degrees)
 }
 
 test "a second finger takes nothing, and an interrupted touch puts its panel back" {
