@@ -1,4 +1,5 @@
 // What's said on a call, and how it sounds while its cord is tangled.
+import ./board { Board }
 import ./tangles { Tangle }
 
 pub data Call { caller: Text, callee: Text, says: Text, reply: Text }
@@ -28,6 +29,15 @@ pub fn listen(call: Call, cord: Int, found: [Tangle]) -> Heard {
 
   if not found.any(tangle => tangle.involves(cord)) { return :clear(call) }
   :garbled(Call { ..call, says: garble(call.says), reply: garble(call.reply) })
+}
+
+// A call can be read just when its cord touches no other, and runs across no panel.
+pub proof fn is_heard_when_clear(call: Call, cord: Int, board: Board) {
+  require 0 <= cord < board.cords.size
+  claim (listen(call, cord, tangles.find(board)) == :clear(call))
+    == tangles.is_cord_clear(board, cord)
+
+  tangles.tangles_name_their_cords(board, cord)
 }
 
 const static_sounds = ["kzzsh", "tskrr", "bzzkt", "shhkz", "krrzt", "fzzst", "zzrsk"]

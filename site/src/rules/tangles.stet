@@ -71,6 +71,14 @@ pub spec fn is_clear(board: Board) -> Bool {
   }
 }
 
+pub spec fn is_cord_clear(board: Board, cord: Int) -> Bool {
+  require 0 <= cord < board.cords.size
+
+  (every earlier in 0..cord { not do_cross(board, earlier, cord) })
+    and (every later in cord + 1..board.cords.size { not do_cross(board, cord, later) })
+    and every panel in 0..board.panels.size { not does_overrun(board, cord, panel) }
+}
+
 // Every pair of cords that touch, and every cord with every panel that it runs across.
 spec fn is_real(tangle: Tangle, board: Board) -> Bool {
   match tangle {
@@ -156,5 +164,21 @@ proof fn empty_when_clear(found: [Tangle], board: Board) {
         not found.has(:overrun(cord, panel)) and not does_overrun(board, cord, panel)
       }
     }
+  }
+}
+
+pub proof fn tangles_name_their_cords(board: Board, cord: Int) {
+  require 0 <= cord < board.cords.size
+
+  spec found = find(board)
+  claim is_cord_clear(board, cord) == every tangle in found { not tangle.involves(cord) }
+
+  prove every other in 0..board.cords.size {
+    found.has(:crossing(other, cord)) == (other < cord and do_cross(board, other, cord))
+      and found.has(:crossing(cord, other)) == (cord < other and do_cross(board, cord, other))
+  }
+
+  prove every panel in 0..board.panels.size {
+    found.has(:overrun(cord, panel)) == does_overrun(board, cord, panel)
   }
 }
