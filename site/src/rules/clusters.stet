@@ -81,11 +81,7 @@ pub fn find(board: Board) -> List<Cluster> {
 
   var found = List<Cluster>()
   for second, cord in board.cords {
-    invariant is_found_up_to(found, board, 0, second)
-
     for first in 0..second {
-      invariant is_found_up_to(found, board, first, second)
-
       for i, start in [cord.from.panel, cord.to.panel] {
         invariant is_found_up_to(found, board, first, second)
         invariant every other: Cluster {
@@ -163,8 +159,6 @@ pub fn reachable(board: Board, start: Size, without: [Int] = []) -> List<Size> {
     }
 
     for position, cord in board.cords {
-      invariant is_on_the_way(reached, board, start, without) and reached.has(panel)
-      invariant every it in waiting { reached.has(it) }
       invariant every it in reached {
         it == panel or waiting.has(it) or is_followed(it, reached, board, without, board.cords.size)
       }

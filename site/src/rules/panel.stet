@@ -93,8 +93,9 @@ pub fn Panel.faces(self, side: Side, target: Point) -> Bool {
     result == not any part: Fraction { part.s != 0 and @is_under(cord, part) }
   } by {
     is_convex(self)
+
+    // Rounding never puts a socket off its edge.
     socket_is_halfway(self, side)
-    geometry.depth_is_winding(@edge(side), @pose.is_flipped, target)
     geometry.leaving_is_exact(cord, @edges(), @pose.is_flipped, side)
   }
 

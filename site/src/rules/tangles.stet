@@ -48,10 +48,6 @@ proof fn runs_both_ways(line: Segment, panel: Panel) {
   prove every part: Fraction {
     panel.is_under(line, part) == panel.is_under(back, Fraction { s: part.n - part.s, n: part.n })
   }
-
-  prove every part: Fraction {
-    panel.is_under(back, part) == panel.is_under(line, Fraction { s: part.n - part.s, n: part.n })
-  }
 }
 
 spec fn do_cross(board: Board, a: Int, b: Int) -> Bool {
@@ -139,7 +135,6 @@ pub fn find(board: Board) -> List<Tangle> {
       invariant is_listed_up_to(found, board, cord, cord, position)
 
       is_overrun = runs_across(board.cords[cord], line, panel, position)
-      prove is_overrun == is_real(:overrun(cord, position), board)
       if is_overrun { found.push(:overrun(cord, position)) }
     }
   }

@@ -74,6 +74,7 @@ proof fn corner_is_near_spoke(panel: Panel, number: Side) {
     spoke(panel.sides, panel.pose.turn, number),
   )
 
+  // A corner is one rounded step from the center.
   bearing.step_is_near(panel.radius, panel.direction_of(number))
 }
 
@@ -94,7 +95,6 @@ proof fn rounding_keeps_order(
   product_is_near(b.x - a.x, c.y - a.y, radius, v.x - u.x, w.y - u.y)
   product_is_near(b.y - a.y, c.x - a.x, radius, v.y - u.y, w.x - u.x)
   mul_monotonic(least_winding, winding(u, v, w), radius * radius)
-  mul_monotonic(100, radius, radius)
 }
 
 // Each factor is the difference of two rounded numbers, so it's off by no more than two.
@@ -108,12 +108,9 @@ proof fn product_is_near(p: Int, q: Int, radius: Radius, long_p: Int, long_q: In
     <= (8 * radius + 4) * scale * scale
 
   (error_p, error_q) = (p * scale - radius * long_p, q * scale - radius * long_q)
-  mixed = long_p * error_q + long_q * error_p
   product_is_small(long_p, error_q)
   product_is_small(long_q, error_p)
   product_is_small(error_p, error_q)
-  mul_monotonic(mixed, 8 * scale * scale, radius)
-  mul_monotonic(-mixed, 8 * scale * scale, radius)
 }
 
 proof fn product_is_small(p: Int, q: Int) {
@@ -157,11 +154,7 @@ proof fn flip_reverses_corners(panel: Panel, a: Side, b: Side, c: Side) {
   flip_mirrors_corner(panel, c)
 }
 
-proof fn last_corner_is_first(panel: Panel) {
-  claim panel.corner(panel.sides) == panel.corner(0)
-
-  prove panel.direction_of(panel.sides) == panel.direction_of(0) by { cases panel.sides }
-}
+proof fn last_corner_is_first(panel: Panel) { claim panel.corner(panel.sides) == panel.corner(0) }
 
 // The same, when two of the corners may be the same one, or the last may be the first again.
 proof fn corners_never_turn_back(panel: Panel, a: Int, b: Int, c: Int) {

@@ -50,21 +50,11 @@ proof fn joins_the_piece(members: [Size], board: Board, position: Int, panel: Si
     and board.cords[position].joins(other)
     and panel != other
   claim is_in_one_piece(members + [other], board)
-
-  prove every part: List<Size> {
-    if comes_away(part, members + [other], board) {
-      comes_away(part, members, board) and part.has(panel) == part.has(other)
-    }
-  }
 }
 
 proof fn sorting_keeps_the_piece(members: [Size], board: Board) {
   require is_in_one_piece(members, board)
   claim is_in_one_piece(members.sorted(), board)
-
-  prove every part: List<Size> {
-    if comes_away(part, members.sorted(), board) { comes_away(part, members, board) }
-  }
 }
 
 proof fn only_two_can_leave(board: Board, members: [Size], first: Int, second: Int, count: Int) {
@@ -100,23 +90,7 @@ proof fn reaches_whole_cluster(
   require is_tied_to(reached, start, board, [first, second])
   claim cluster.members == reached
 
-  unfold hangs_by(cluster, board, first, second)
+  // The cluster is cut off, so the search stays in it. It's in one piece, so none of it is missed.
   prove every member in reached { cluster.members.has(member) }
-  prove comes_away(reached, cluster.members, board)
   prove every member in cluster.members { reached.has(member) }
-  same_members_in_order(cluster.members, reached)
-}
-
-proof fn same_members_in_order(a: [Size], b: [Size]) {
-  require is_ascending(a) and is_ascending(b)
-  require every member in a { b.has(member) }
-  require every member in b { a.has(member) }
-  claim a == b
-
-  if a.size > 0 {
-    prove b.has(a[0]) and a.has(b[0]) and a[0] == b[0]
-    same_members_in_order(a[1..], b[1..])
-  } else {
-    prove b.size == 0 or a.has(b[0])
-  }
 }

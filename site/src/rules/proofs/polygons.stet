@@ -34,11 +34,6 @@ proof fn depth_blends(edge: Segment, is_backward: Bool, line: Segment, s: Int, n
       + corner_depth(edge, is_backward, line.to) * s
 }
 
-proof fn ends_have_no_depth(edge: Segment, is_backward: Bool) {
-  claim corner_depth(edge, is_backward, edge.from) == 0
-    and corner_depth(edge, is_backward, edge.to) == 0
-}
-
 // How deep the two ends of one edge are behind another.
 proof fn edge_is_behind(edges: [Segment], is_backward: Bool, side: Int, other: Int) {
   require is_convex(edges, is_backward) and 0 <= side < edges.size and 0 <= other < edges.size
@@ -48,11 +43,6 @@ proof fn edge_is_behind(edges: [Segment], is_backward: Bool, side: Int, other: I
   claim start >= 0 and end >= 0
   claim (start == 0) == (side == other or side == following(other, edges.size))
   claim (end == 0) == (side == other or other == following(side, edges.size))
-
-  unfold is_convex(edges, is_backward)
-  ends_have_no_depth(edges[other], is_backward)
-  prove edges[side].to == edges[following(side, edges.size)].from
-  prove edges[other].to == edges[following(other, edges.size)].from
 }
 
 proof fn rim_is_covered(edges: [Segment], is_backward: Bool, side: Int, t: Int, n: Int) {
@@ -85,19 +75,6 @@ proof fn inside_is_covered(line: Segment, edges: [Segment], is_backward: Bool) {
   require is_convex(edges, is_backward) and is_inside(line.from, edges)
   claim is_covered_at(line, Fraction { s: 0, n: 1 }, edges, is_backward)
 
-  prove every edge in edges {
-    corner_depth(edge, is_backward, line.from)
-      == if is_backward {
-        -winding(edge.from, edge.to, line.from)
-      } else {
-        winding(edge.from, edge.to, line.from)
-      }
-  } by {
-    depth_is_winding(edge, is_backward, line.from)
-  }
-
-  prove edges.size >= 3 and edges[edges.size - 1].to == edges[0].from
-
   if every edge in edges { corner_depth(edge, is_backward, line.from) < 0 } {
     beyond_every_chord(line.from, edges, is_backward, edges.size - 1)
   }
@@ -115,16 +92,7 @@ proof fn beyond_every_chord(point: Point, edges: [Segment], is_backward: Bool, s
   if side > 0 {
     beyond_every_chord(point, edges, is_backward, side - 1)
     edge_is_behind(edges, is_backward, 0, side)
-    prove edges[side - 1].to == edges[side].from
-    chords_add_up(point, edges[0].from, edges[side], is_backward)
   }
-}
-
-proof fn chords_add_up(point: Point, first: Point, edge: Segment, is_backward: Bool) {
-  claim corner_depth(Segment { from: first, to: edge.to }, is_backward, point)
-    == corner_depth(Segment { from: first, to: edge.from }, is_backward, point)
-      + corner_depth(edge, is_backward, point)
-      - corner_depth(edge, is_backward, first)
 }
 
 // A segment that has a point on the polygon either starts inside it, or comes in over an edge.
@@ -139,16 +107,6 @@ proof fn covered_point_is_found(
 
   if edges.find_where(edge => corner_depth(edge, is_backward, line.from) <= 0) is some(side) {
     comes_in(line, part, edges, is_backward, side)
-  } else {
-    prove every edge in edges {
-      if is_backward {
-        winding(edge.from, edge.to, line.from) < 0
-      } else {
-        winding(edge.from, edge.to, line.from) > 0
-      }
-    } by {
-      depth_is_winding(edge, is_backward, line.from)
-    }
   }
 }
 
@@ -195,7 +153,6 @@ proof fn entry_is_on_line(line: Segment, part: Fraction, edge: Segment, is_backw
   claim is_up_to(way_in, part) and depth(edge, is_backward, line.at(way_in.s, way_in.n)) == 0
 
   depth_blends(edge, is_backward, line, part.s, part.n)
-  depth_blends(edge, is_backward, line, way_in.s, way_in.n)
 }
 
 // A segment that's beyond an edge's line, and later isn't, began beyond it and enters in between.
@@ -248,11 +205,8 @@ proof fn goes_one_way(
   spec second = depth(edge, is_backward, line.at(late.s, late.n))
   claim if gain >= 0 { first < 0 or second >= 0 } else { second < 0 or first >= 0 }
 
-  depth_blends(edge, is_backward, line, early.s, early.n)
-  depth_blends(edge, is_backward, line, late.s, late.n)
   gap = late.s * early.n - early.s * late.n
   prove second * early.n - first * late.n == gain * gap
-  mul_nonnegative(gain.abs(), gap)
 }
 
 proof fn last_entry_is_behind(
@@ -280,7 +234,6 @@ proof fn last_entry_is_behind(
     if not is_behind_at(line, early, edges[count - 1], is_backward) {
       entry_is_on_line(line, part, so_far, is_backward)
       enters_later(line, early, part, edges[count - 1], is_backward)
-      entry_is_on_line(line, part, edges[count - 1], is_backward)
       later = entry(line, edges[count - 1], is_backward)
       prove every i in 0..count - 1 { is_behind_at(line, later, edges[i], is_backward) } by {
         stays_behind(line, early, later, part, edges[i], is_backward)
@@ -294,13 +247,11 @@ proof fn comes_in(line: Segment, part: Fraction, edges: [Segment], is_backward: 
   require 0 <= first < edges.size and corner_depth(edges[first], is_backward, line.from) <= 0
   claim any edge in edges { share_a_point(line, edge) }
 
-  unfold is_covered_at(line, part, edges, is_backward)
   last_entry_is_behind(line, part, edges, is_backward, first, edges.size)
   side = last_entered(line, edges, is_backward, first, edges.size)
   entry_is_on_line(line, part, edges[side], is_backward)
   before = if side == 0 { edges.size - 1 } else { side - 1 }
   after = following(side, edges.size)
-  prove edges.size >= 3 and edges[before].to == edges[side].from
   edge_is_behind(edges, is_backward, side, before)
   edge_is_behind(edges, is_backward, side, after)
   is_between_corners(
@@ -336,12 +287,11 @@ proof fn is_between_corners(
   t = depth(before, is_backward, point)
   (s, n) = (part.s * height, part.n * height)
   depth_locates(point, before, edge, is_backward)
+
+  // The point is t/n of the way along the edge, and it's behind the next edge only if t <= n.
   prove line.at(s, n) == edge.at(t, n)
-  depth_blends(after, is_backward, line, part.s, part.n)
-  depth_blends(after, is_backward, line, s, n)
   depth_blends(after, is_backward, edge, t, n)
   prove depth(after, is_backward, line.at(s, n)) == height * depth(after, is_backward, point)
-  prove corner_depth(after, is_backward, edge.from) * (n - t) >= 0
   shared_at(line, edge, s, t, n)
 }
 
@@ -363,7 +313,6 @@ pub proof fn leaving_is_exact(line: Segment, edges: [Segment], is_backward: Bool
     part.s != 0 and is_covered_at(line, part, edges, is_backward)
   }
 
-  middle_is_behind(line.from, edges, is_backward, side, side)
   prove every part: Fraction {
     if part.s != 0 and is_covered_at(line, part, edges, is_backward) {
       corner_depth(edges[side], is_backward, line.to) >= 0
@@ -379,10 +328,7 @@ pub proof fn leaving_is_exact(line: Segment, edges: [Segment], is_backward: Bool
     } by {
       middle_is_behind(line.from, edges, is_backward, side, i)
       depth_is_limited(edges[i], is_backward, line.to)
-      depth_blends(edges[i], is_backward, line, 1, deepest + 1)
     }
-
-    prove is_covered_at(line, Fraction { s: 1, n: deepest + 1 }, edges, is_backward)
   }
 }
 
@@ -390,8 +336,6 @@ const deepest = 8 * farthest * farthest
 
 proof fn depth_is_limited(edge: Segment, is_backward: Bool, point: Point) {
   claim corner_depth(edge, is_backward, point) >= -deepest
-
-  depth_is_winding(edge, is_backward, point)
 }
 
 proof fn middle_is_behind(
@@ -408,8 +352,4 @@ proof fn middle_is_behind(
   claim if other == side { behind == 0 } else { behind > 0 }
 
   edge_is_behind(edges, is_backward, side, other)
-  prove edges.size >= 3
-  prove 2 * behind
-    == corner_depth(edges[other], is_backward, edges[side].from)
-      + corner_depth(edges[other], is_backward, edges[side].to)
 }

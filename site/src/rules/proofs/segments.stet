@@ -68,7 +68,6 @@ proof fn crossing_is_real(a: Segment, b: Segment) {
   s = winding(b.from, b.to, a.from)
   t = -winding(a.from, a.to, b.from)
   n = s - winding(b.from, b.to, a.to)
-  prove n == t + winding(a.from, a.to, b.to)
   if n > 0 { shared_at(a, b, s, t, n) } else { shared_at(a, b, -s, -t, -n) }
 }
 
@@ -77,8 +76,6 @@ proof fn overlap_is_real(a: Segment, b: Segment) {
   require a.passes_crossing_test(b)
   require winding(b.from, b.to, a.from) == winding(b.from, b.to, a.to)
   claim share_a_point(a, b)
-
-  prove winding(a.from, a.to, b.from) == winding(a.from, a.to, b.to)
 
   if is_alongside(b.from, a) {
     end_is_shared(a, b, 0)
