@@ -90,7 +90,10 @@ proof fn reaches_whole_cluster(
   require is_tied_to(reached, start, board, [first, second])
   claim cluster.members == reached
 
-  // The cluster is cut off, so the search stays in it. It's in one piece, so none of it is missed.
+  // The cluster is cut off, so the search stays in it.
   prove every member in reached { cluster.members.has(member) }
+
+  // The part that was reached could be pulled away, so it's the whole of the cluster.
+  prove comes_away(reached, cluster.members, board)
   prove every member in cluster.members { reached.has(member) }
 }
