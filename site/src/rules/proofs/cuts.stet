@@ -94,6 +94,34 @@ proof fn reaches_whole_cluster(
   prove every member in reached { cluster.members.has(member) }
 
   // The part that was reached could be pulled away, so it's the whole of the cluster.
-  prove comes_away(reached, cluster.members, board)
-  prove every member in cluster.members { reached.has(member) }
+  nothing_comes_away(reached, cluster.members, board, start)
+
+  // Both lists are in order, so having the same members makes them equal.
+  same_members_in_order(cluster.members, reached)
+}
+
+proof fn nothing_comes_away(part: List<Size>, members: [Size], board: Board, start: Size) {
+  require is_in_one_piece(members, board) and comes_away(part, members, board)
+  require members.has(start) and part.has(start)
+  claim every member in members { part.has(member) }
+
+  // This is what being in one piece says, about this part.
+  unfold is_in_one_piece(members, board)
+  prove every a in members {
+    every b in members { part.has(a) == part.has(b) }
+  }
+}
+
+proof fn same_members_in_order(a: [Size], b: [Size]) {
+  require is_ascending(a) and is_ascending(b)
+  require every member in a { b.has(member) }
+  require every member in b { a.has(member) }
+  claim a == b
+
+  if a.size > 0 {
+    prove b.has(a[0]) and a.has(b[0]) and a[0] == b[0]
+    same_members_in_order(a[1..], b[1..])
+  } else {
+    prove b.size == 0 or a.has(b[0])
+  }
 }
