@@ -48,6 +48,24 @@ test "two tabs on different shifts keep each other's work" {
   expect open_tab("/").texts(css("nav .cleared")) == ["10 pm", "11 pm"]
 }
 
+test "a move in a tab that was left open adds to the moves made in another" {
+  (left_open, other) = (open_tab("/"), open_tab("/"))
+  for key in ["e", "f", "left"] { other.press(key) }
+  left_open.press("q")
+  expect effort(open_tab("/")) == "4 moves"
+}
+
+test "a tab that was left on an old overtime board doesn't throw away the new one" {
+  left_open = open_tab("/")
+  left_open.click("Extra")
+  other = open_tab("/")
+  other.click("Frantic")
+  other.press("h")
+  left_open.press("h")
+  later = open_tab("/")
+  expect later.is_visible("Frantic overtime") and effort(later) == "2 moves, 2 hints"
+}
+
 test "saved data that's damaged, or that doesn't fit the board, gives a fresh board" {
   tab = open_tab("/")
   tab.click("Hint")
