@@ -66,6 +66,51 @@ test "a tab that was left on an old overtime board doesn't throw away the new on
   expect later.is_visible("Frantic overtime") and effort(later) == "2 moves, 2 hints"
 }
 
+type Side = left | right
+type Errand = flip | visit_shift | visit_overtime | deal | reload
+type Errands = List<(Side, Errand)> where it.size <= 12
+
+// Without sound, a test doesn't need Chromium.
+fn open_quiet_tab() -> BrowserTab {
+  tab = open_blank_tab()
+  tab.store(:local, "muted", "true")
+  tab.visit("/")
+  tab.set_frame_rate(4)
+  tab
+}
+
+fn is_on_overtime(tab: BrowserTab) -> Bool { tab.count(css(".dealer")) == 1 }
+
+test "whichever tab a move is made in, it's kept until its board is given up" (errands: Errands) {
+  set_time_limit(120s)
+  tabs = [open_quiet_tab(), open_quiet_tab()]
+  var shift_moves = 0, overtime_moves = 0
+  for (side, errand) in errands {
+    tab = tabs[Int(side)]
+    match errand {
+      :flip => {
+        focus_panel(tab, "A")
+        tab.press("f")
+        if is_on_overtime(tab) { overtime_moves += 1 } else { shift_moves += 1 }
+      }
+      :visit_shift => tab.click("10 pm")
+      :visit_overtime => tab.click("Extra")
+      :deal => {
+        tab.click("Extra")
+        tab.click("Quiet")
+        if overtime_moves > 0 { tab.click("Yes, deal another") }
+        overtime_moves = 0
+      }
+      :reload => tab.reload()
+    }
+
+    for shown in tabs {
+      moves = if is_on_overtime(shown) { overtime_moves } else { shift_moves }
+      expect effort(shown) == moves.with_noun("move", "moves")
+    }
+  }
+}
+
 test "saved data that's damaged, or that doesn't fit the board, gives a fresh board" {
   tab = open_tab("/")
   tab.click("Hint")
