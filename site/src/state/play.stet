@@ -14,7 +14,7 @@ import ./glide
 import ./listening
 import ./sound
 
-live saved = storage.slot("logbook", Logbook {})
+live saved = storage.slot("logbook", Logbook {}, on.outside_change: catch_up())
 pub live logbook = @saved.value
 
 pub var job = @saved.value.current
@@ -82,19 +82,40 @@ fn save() {
   @saved.change(it => it.write(current, standing, is_clear))
 }
 
-// A key can clear the layout that's under a drag. That becomes a win, without any further change to
-// the game, if the drag is given up or the page is reloaded.
+// A key can clear the layout that's under a drag, which becomes a win if the page is reloaded.
 task save_late_win {
-  run while @is_won
-
-  save()
+  if @is_won { save() }
 }
 
 pub fn open(job: Job) {
+  load(job)
+  save()
+}
+
+fn load(job: Job) {
   glide.finish()
   listening.forget()
-  (@job, @game, @selected, @drag) = (job, resume(job, @logbook), none, none)
-  save()
+  if job != @job { @selected = none }
+  (@job, @game, @drag) = (job, resume(job, @logbook), none)
+}
+
+// Takes in what another tab has done to this board, or the overtime board that it dealt in its
+// place, so that the next move here doesn't save over it. This saves nothing, since the other tab
+// may have moved again by now.
+fn catch_up() {
+  // The moves that couldn't be saved are nowhere else.
+  if @saved.has_failed { return }
+  latest = if @job is :overtime(_, _) { @logbook.overtime() else @job } else { @job }
+  entry = @logbook.entry(latest) else return
+  if latest != @job or entry.standing != @game.standing() { load(latest) }
+}
+
+// A tab that the browser has frozen doesn't hear of the others' saves.
+task catch_up_on_return {
+  loop {
+    await Window.wait_for(["visibilitychange"])
+    @saved.read_again()
+  }
 }
 
 // Goes back to the last overtime board, if there was one.
@@ -117,8 +138,8 @@ pub fn grip_at(point: Point) -> Grip? { gesture.grip_at(point, @shown, @hanging,
 
 // A second finger is ignored for as long as the first is holding something.
 pub fn press(pointer: Int, point: Point) {
-  if @drag is some(drag) and drag.pointer != pointer { return }
-  @drag = none
+  cancel_drag(pointer)
+  if @drag is not none { return }
   grip = grip_at(point)
   @selected = grip.map(it => it.piece())
   @drag = grip.map(it => Drag(pointer, it, point, @game.board))
@@ -139,10 +160,10 @@ pub fn cancel_drag(pointer: Int) {
   if @drag?.pointer == pointer { let_go() }
 }
 
-// Gives up the drag, or if there's none, the selection.
+// Gives up the drag, which may uncover a win, or if there's no drag, the selection.
 pub fn let_go() {
   if @is_dragging { glide.start(@outlines) }
-  if @drag.take() is none { @selected = none }
+  if @drag.take() is none { @selected = none } else if @is_won { save() }
 }
 
 pub fn flip(piece: Piece) { change_smoothly(it => it.play(piece, :flip)) }

@@ -1,7 +1,17 @@
+import random
 import test_tabs { BrowserTab, css, open_blank_tab, open_tab, wait }
 import ../inspector { center, corners, effort, focus_panel, pull, tangle_count, win_by_hints }
 
 with test_tabs
+
+// Without sound, a test doesn't need Chromium.
+fn open_quiet_tab() -> BrowserTab {
+  tab = open_blank_tab()
+  tab.store(:local, "muted", "true")
+  tab.visit("/")
+  tab.set_frame_rate(4)
+  tab
+}
 
 test "each board is as it was left, after a visit to another one and after a reload" {
   tab = open_tab("/")
@@ -49,16 +59,16 @@ test "two tabs on different shifts keep each other's work" {
 }
 
 test "a move in a tab that was left open adds to the moves made in another" {
-  (left_open, other) = (open_tab("/"), open_tab("/"))
+  (left_open, other) = (open_quiet_tab(), open_quiet_tab())
   for key in ["e", "f", "left"] { other.press(key) }
   left_open.press("q")
   expect effort(open_tab("/")) == "4 moves"
 }
 
 test "a tab that was left on an old overtime board doesn't throw away the new one" {
-  left_open = open_tab("/")
+  left_open = open_quiet_tab()
   left_open.click("Extra")
-  other = open_tab("/")
+  other = open_quiet_tab()
   other.click("Frantic")
   other.press("h")
   left_open.press("h")
@@ -66,31 +76,21 @@ test "a tab that was left on an old overtime board doesn't throw away the new on
   expect later.is_visible("Frantic overtime") and effort(later) == "2 moves, 2 hints"
 }
 
-type Side = left | right
 type Errand = flip | visit_shift | visit_overtime | deal | reload
-type Errands = List<(Side, Errand)> where it.size <= 12
-
-// Without sound, a test doesn't need Chromium.
-fn open_quiet_tab() -> BrowserTab {
-  tab = open_blank_tab()
-  tab.store(:local, "muted", "true")
-  tab.visit("/")
-  tab.set_frame_rate(4)
-  tab
-}
 
 fn is_on_overtime(tab: BrowserTab) -> Bool { tab.count(css(".dealer")) == 1 }
 
-test "whichever tab a move is made in, it's kept until its board is given up" (errands: Errands) {
-  set_time_limit(120s)
+test "whichever tab a move is made in, it's kept until its board is given up" {
+  set_time_limit(180s)
   tabs = [open_quiet_tab(), open_quiet_tab()]
-  var shift_moves = 0, overtime_moves = 0
-  for (side, errand) in errands {
-    tab = tabs[Int(side)]
-    match errand {
+  var rng = random.new(1), shift_moves = 0, overtime_moves = 0
+  for _ in 0..120 {
+    tab = tabs[rng.below(2)]
+    match Errand.all[rng.below(Errand.all.size)] {
       :flip => {
+        // A new board has nothing picked, even if a panel's button still has the focus.
         focus_panel(tab, "A")
-        tab.press("f")
+        for key in ["enter", "f"] { tab.press(key) }
         if is_on_overtime(tab) { overtime_moves += 1 } else { shift_moves += 1 }
       }
       :visit_shift => tab.click("10 pm")
@@ -109,6 +109,38 @@ test "whichever tab a move is made in, it's kept until its board is given up" (e
       expect effort(shown) == moves.with_noun("move", "moves")
     }
   }
+}
+
+test "a tab that was frozen catches up when it's shown again" {
+  tab = open_quiet_tab()
+  tab.press("f")
+  flipped = tab.stored(:local, "logbook")
+  tab.click("Undo")
+  tab.hide()
+  tab.store(:local, "logbook", flipped, is_heard: false)
+  tab.show()
+  expect effort(tab) == "1 move"
+}
+
+test "another tab costs this one its undo history only by moving on the same board" {
+  (tab, other) = (open_quiet_tab(), open_quiet_tab())
+  tab.press("f")
+  other.click("11 pm")
+  other.press("h")
+  other.click("10 pm")
+  expect tab.is_enabled("Undo")
+  other.press("h")
+  expect tab.is_disabled("Undo") and effort(tab) == "2 moves, 1 hint"
+}
+
+test "moves that couldn't be saved outlast another tab's save" {
+  (tab, other) = (open_quiet_tab(), open_quiet_tab())
+  tab.press("f")
+  tab.set_storage_full(true)
+  tab.press("f")
+  tab.set_storage_full(false)
+  other.click("11 pm")
+  expect effort(tab) == "2 moves"
 }
 
 test "saved data that's damaged, or that doesn't fit the board, gives a fresh board" {
