@@ -1,5 +1,5 @@
-import test_tabs { css, open_tab }
-import ../inspector { focus_panel }
+import test_tabs { becomes_true, css, open_tab }
+import ../inspector { effort, focus_panel }
 
 with test_tabs
 
@@ -29,4 +29,15 @@ test "the earpiece has the call that just came clear, and loses it when it's tan
   expect tab.texts(css(".earpiece .says")) == ["A motorcycle has stopped at Nurse Edie's!"]
   tab.click("Undo")
   expect tab.count(css(".earpiece .call")) == 0
+}
+
+test "the down arrow scrolls the list of calls, and leaves the last panel where it is" {
+  tab = open_tab("/")
+  tab.click("6 am")
+  focus_panel(tab, "L")
+  while not tab.is_focused("Chatter") { tab.press("tab") }
+  top = tab.bounding_box(css("#call-0")).y
+  tab.press("down")
+  expect effort(tab) == "0 moves"
+  expect becomes_true(5s, () => tab.bounding_box(css("#call-0")).y < top)
 }
