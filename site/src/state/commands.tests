@@ -78,3 +78,12 @@ test "hints clear the board, and a call can be read only once its cord is clear"
     == ["Constable, my prize marrow has been kidnapped.", "When did you last speak to it, sir?"]
   expect tab.is_visible("Panel A, 0 cords tangled")
 }
+
+test "no key that scrolls is a move while the focus is in something to read" {
+  tab = open_tab("/")
+  each(tab.focus("Chatter"), tab.click("How to play"))
+  for key in ["up", "down", "left", "right", "pageup", "pagedown", "home", "end"] {
+    tab.press(key)
+    expect (key, effort(tab)) == (key, "0 moves")
+  }
+}
