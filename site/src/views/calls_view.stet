@@ -25,6 +25,7 @@ pub view CallsView() {
       tabindex="0"
       aria-label="Chatter"
       on.pointerleave={listening.trace_cord(none)}
+      on.keydown={keep_arrows(event)}
     >
       for cord in 0..play.heard.size {
         <li id="call-{cord}" on.pointerenter={listening.trace_cord(cord)}>
@@ -33,6 +34,11 @@ pub view CallsView() {
       }
     </ol>
   </section>
+}
+
+// In the list, the arrows scroll, and don't slide the panel that's picked.
+fn keep_arrows(event: KeyEvent) {
+  if event.key.starts_with("Arrow") { event.stop_propagation() }
 }
 
 pub view Earpiece() {
