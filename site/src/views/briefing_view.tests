@@ -138,3 +138,17 @@ test "a cluster that's selected whole turns as one piece" {
     expect has_turned(tab, letter, before[i], if i < 3 { 30.0 } else { 0.0 })
   }
 }
+
+test "on a phone, a win leaves the cleared board and its plaque in sight" {
+  tab = open_tab("/")
+  tab.resize(390, 800)
+  win_by_hints(tab)
+  expect tab.bounding_box(css(".cabinet")).y >= 0.0 and tab.bounding_box(css(".plaque")).y >= 0.0
+}
+
+test "one press of Enter too many doesn't leave a shift that has just been won" {
+  tab = open_tab("/")
+  tab.focus("Hint")
+  for _ in 0..5 { tab.press("enter") }
+  expect tab.texts(css(".briefing h2")) == ["A missing marrow"] and tangle_count(tab) == 0
+}
