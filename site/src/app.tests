@@ -1,5 +1,5 @@
 import test_tabs { css, open_tab, wait }
-import ./inspector { center, effort, expect_honest_figures, focus_panel, pull, wiring }
+import ./inspector { board, center, effort, expect_honest_figures, focus_panel, pull, wiring }
 
 with test_tabs
 
@@ -20,6 +20,22 @@ test "the board and its buttons fit in the window, on a phone, a tablet and a la
   tools = tab.bounding_box(css(".tools"))
   expect not tab.overflows_horizontally(css(".tools"))
   expect not tab.overflows_horizontally(css("html")) and tools.y + tools.height <= F64(height)
+}
+
+test "no move, win or undo shifts the board or takes the focus, in any layout" {
+  set_time_limit(120s)
+  (width, height) = each((390, 800), (768, 1024), (844, 390), (1366, 650))
+  tab = open_tab("/")
+  tab.set_reduced_motion(true)
+  tab.resize(width, height)
+  tab.focus("Flip")
+  place = tab.bounding_box(css(board))
+  for key in ["h", "h", "h", "h", "f", "ctrl+z", "e", "left", "ctrl+z", "ctrl+z"] {
+    tab.press(key)
+    expect tab.bounding_box(css(board)) == place and tab.is_focused("Flip")
+  }
+
+  expect tab.is_visible("All lines clear")
 }
 
 test "random use never breaks the page, or parts its figures from its drawing" {
