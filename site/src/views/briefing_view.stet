@@ -63,9 +63,11 @@ pub view BriefingView() {
 view Onward(from: Shift) {
   <button
     class="primary"
-    autofocus
     on.click={
       if from.next() is some(next) { play.open(:shift(next)) } else { play.open_overtime() }
+
+      // On a small screen, the player has scrolled past the board to reach this button.
+      Window.scroll_into_view("board")
     }
   >
     if from.next() is some(next) { "On to {next.time}" } else { "Work overtime" }

@@ -152,3 +152,14 @@ test "one press of Enter too many doesn't leave a shift that has just been won" 
   for _ in 0..5 { tab.press("enter") }
   expect tab.texts(css(".briefing h2")) == ["A missing marrow"] and tangle_count(tab) == 0
 }
+
+test "going on to the next shift brings its board into sight, and Tab then picks a panel" {
+  tab = open_tab("/")
+  (width, height) = each((390, 600), (1280, 800))
+  tab.resize(width, height)
+  win_by_hints(tab)
+  tab.click("On to 11 pm")
+  expect tab.bounding_box(css("#board")).y > -1.0
+  tab.press("tab")
+  expect tab.is_focused(css("[aria-label=Panels] button", showing: "Panel A,"))
+}
