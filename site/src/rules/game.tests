@@ -81,6 +81,13 @@ test "hints on a shuffled board never put one panel on top of another" (seed: u8
   }
 }
 
+test "a hint hides no panel after the player has moved one near the place that it needs" {
+  var game = Game(Shift.midnight.deal())
+  game.play(:panel(0), :slide(-600, -300))
+  _ = game.hint()
+  expect Set.of(game.board.poses().map(pose => pose.center())).size == 6
+}
+
 // There are few of these, so that nudges often come in runs, and some moves change nothing.
 type Target = lone_panel | member | whole_cluster
 type Push = left | far_left | round | nowhere | over
