@@ -1,7 +1,10 @@
+import random
 import ../boards/puzzle
 import ../boards/shifts { Shift }
 import ../boards/sketch { Plan }
 import ./clusters
+import ./geometry { distance }
+import ./panel { Panel }
 
 fn new_game(seed: Int) -> Game {
   Game(puzzle.deal(Plan { panels: 6, cords: 9 }, :shuffling, seed))
@@ -86,6 +89,39 @@ test "a hint hides no panel after the player has moved one near the place that i
   game.play(:panel(0), :slide(-600, -300))
   _ = game.hint()
   expect Set.of(game.board.poses().map(pose => pose.center())).size == 6
+}
+
+test "in any layout, a hint's panel stands apart, and none that it moves aside lands on another" {
+  set_time_limit(120s)
+  puzzle = each(Shift.ten_oclock, Shift.midnight, Shift.first_light).deal()
+  var rng = random.new(1), moved_aside = 0
+  for _ in 0..20 {
+    // The panels may be heaped together, or spread over the whole board.
+    spread = rng.between(1, 800)
+    poses = puzzle.start.poses().map(
+      it => it.moved_to(1000 + rng.between(-spread, spread), 1000 + rng.between(-spread, spread))
+    )
+    var game = Game.resume(puzzle, Standing { poses, move_count: 0, hint_count: 0 })
+    var before = game.board.poses()
+    while game.hint() is some(restored) {
+      panels = game.board.panels
+      for i, panel in panels {
+        if i == restored { continue }
+        expect not panel.is_close_to(panels[restored])
+        if panel.pose == before[i] { continue }
+        moved_aside += 1
+        expect panels.count(other => overlap(panel, other)) == 1
+      }
+
+      before = game.board.poses()
+    }
+  }
+
+  expect moved_aside >= 5
+}
+
+fn overlap(a: Panel, b: Panel) -> Bool {
+  distance(a.pose.center(), b.pose.center()) < F64(a.radius + b.radius)
 }
 
 // There are few of these, so that nudges often come in runs, and some moves change nothing.
