@@ -5,6 +5,7 @@ import ../boards/puzzle { Puzzle }
 import ./board { Board, is_wired_alike }
 import ./moves { Move, Piece }
 import ./panel { Pose }
+import ./parking
 import ./tangles
 
 const undo_limit = 1000
@@ -154,17 +155,20 @@ pub fn Game.hint(edit self) -> Size? {
   chosen
 }
 
-// A panel that's in the way takes the place that was left, so that it isn't buried.
+// Each panel that's in the way is slid aside, so that none is buried.
 fn Game.with_panel_restored(self, panel: Size) -> Board {
-  (stray, home) = (@board.panels[panel], @puzzle.solution.panels[panel])
+  home = @puzzle.solution.panels[panel]
+  vacated = @board.panels[panel].pose.center()
   var board = copy @board, poses = @board.poses()
-  if not stray.is_close_to(home)
-      and @board.panels.find_where(it => it.is_close_to(home)) is some(other) {
-    poses[other] = poses[other].moved_to(stray.pose.x, stray.pose.y)
-  }
-
   poses[panel] = home.pose
   board.arrange(poses)
+  for i, other in @board.panels {
+    if i == panel or not other.is_close_to(home) { continue }
+    spot = parking.find_spot(board, i, preferred: vacated)
+    poses[i] = other.pose.moved_to(spot.x, spot.y)
+    board.arrange(poses)
+  }
+
   board
 }
 

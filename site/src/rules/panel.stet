@@ -67,8 +67,11 @@ pub fn Panel.socket(self, side: Side) -> Point {
 }
 
 // Whether two panels overlap, or leave too little room between them to see their cords.
-pub fn Panel.is_close_to(self, other: Panel) -> Bool {
-  distance(@pose.center(), other.pose.center()) < F64(@radius + other.radius + elbow_room)
+pub fn Panel.is_close_to(self, other: Panel) -> Bool { @crowding(other) > 0.0 }
+
+// How much farther apart two panels would have to be, to stop being close.
+pub fn Panel.crowding(self, other: Panel) -> F64 {
+  max(0.0, F64(@radius + other.radius + elbow_room) - distance(@pose.center(), other.pose.center()))
 }
 
 // Whether the point that's this part of the way along the line is on the panel, or on its rim.
