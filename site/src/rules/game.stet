@@ -4,7 +4,7 @@ import extra/undo { History }
 import ../boards/puzzle { Puzzle }
 import ./board { Board, is_wired_alike }
 import ./moves { Move, Piece }
-import ./panel { Pose }
+import ./panel { Panel, Pose }
 import ./parking
 import ./tangles
 
@@ -143,6 +143,7 @@ pub fn Game.hint(edit self) -> Size? {
     @board == old @board
   }
 
+  claim if result is some(panel) { spares_the_rest(@board, old @board, panel) }
   claim if result is not none { is_step_from(self, old self) }
 
   if @is_won() { return none }
@@ -155,14 +156,33 @@ pub fn Game.hint(edit self) -> Size? {
   chosen
 }
 
+// The rest of the player's layout stays as it was, except that a panel in the way may be slid.
+spec fn spares_the_rest(after: Board, before: Board, restored: Size) -> Bool {
+  every i, panel in before.panels {
+    i == restored or is_spared(after.panels[i].pose, panel, after.panels[restored])
+  }
+}
+
+spec fn is_spared(pose: Pose, panel: Panel, restored: Panel) -> Bool {
+  pose == panel.pose
+    or (panel.is_close_to(restored) and pose == Pose { ..panel.pose, x: pose.x, y: pose.y })
+}
+
 // Each panel that's in the way is slid aside, so that none is buried.
 fn Game.with_panel_restored(self, panel: Size) -> Board {
+  proved require panel < @board.panels.size
+  claim is_wired_alike(result, @board) and result.panels[panel] == @puzzle.solution.panels[panel]
+  claim spares_the_rest(result, @board, panel)
+
   home = @puzzle.solution.panels[panel]
   vacated = @board.panels[panel].pose.center()
   var board = copy @board, poses = @board.poses()
   poses[panel] = home.pose
   board.arrange(poses)
   for i, other in @board.panels {
+    invariant is_wired_alike(board, @board) and board.poses() == poses
+    invariant poses[panel] == home.pose and spares_the_rest(board, @board, panel)
+
     if i == panel or not other.is_close_to(home) { continue }
     spot = parking.find_spot(board, i, preferred: vacated)
     poses[i] = other.pose.moved_to(spot.x, spot.y)

@@ -4,7 +4,6 @@ import ../boards/shifts { Shift }
 import ../boards/sketch { Plan }
 import ./clusters
 import ./geometry { distance }
-import ./panel { Panel }
 
 fn new_game(seed: Int) -> Game {
   Game(puzzle.deal(Plan { panels: 6, cords: 9 }, :shuffling, seed))
