@@ -1,12 +1,15 @@
 import widgets/dialog
 import widgets/tooltips
 import ./state/commands
+import ./state/sound { Speaker, Tones }
 import ./views/board_view { BoardView }
 import ./views/briefing_view { BriefingView, ShiftPicker }
 import ./views/calls_view { CallsView, Earpiece }
 import ./views/help_view { DeskButtons }
 import ./views/meter_view { MeterView }
 import ./views/tools_view { PanelPicker, ToolsView }
+
+with Speaker = Tones {}
 
 view Page() {
   <main class="exchange dark" on.keydown={commands.press_key(event)}>

@@ -31,7 +31,7 @@ pub fn notice(before: [Tangle], after: [Tangle]) {
     .filter(cord => not after.any(it => it.involves(cord)))
   freed = clear.first_where(cord => before.any(it => it.involves(cord))) else return
   @latest = freed
-  if play.is_won { sound.ring() } else { sound.chime(clear.size) }
+  sound.play(if play.is_won { :ring } else { :chime(clear.size) })
 }
 
 pub fn forget() { (@traced, @latest) = (none, none) }

@@ -73,7 +73,7 @@ fn change(make_change: fn(edit Game)) {
 // The same, for a change that would look like a jump unless it were animated.
 fn change_smoothly(make_change: fn(edit Game)) {
   glide.start(@outlines)
-  sound.knock()
+  sound.play(:knock)
   change(make_change)
 }
 

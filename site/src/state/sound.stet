@@ -10,17 +10,38 @@ var audio: AudioContext? = none
 
 pub fn toggle() { @muting.set(not @is_muted) }
 
-pub fn knock() { strike(150.0, loudness: 0.12, seconds: 0.07) }
+pub type Sound = knock | chime(clear_calls: Size) | ring
+
+// This is a port so that a test can hear which sounds are played.
+pub port Speaker {
+  play(sound: Sound)
+}
+
+pub data Tones {}
+
+pub Tones is Speaker {
+  fn play(self, sound: Sound) {
+    match sound {
+      :knock => strike(150.0, loudness: 0.12, seconds: 0.07)
+      :chime(clear_calls) => chime(clear_calls)
+      :ring => ring()
+    }
+  }
+}
+
+pub fn play(sound: Sound) {
+  if not @is_muted { Speaker.play(sound) }
+}
 
 // The note climbs a pentatonic scale as more of the calls come clear.
-pub fn chime(clear_calls: Size) {
+fn chime(clear_calls: Size) {
   step = clear_calls % 10
   semitones = 12 * (step / 5) + [0, 2, 4, 7, 9][step % 5]
   strike(392.0 * (F64(semitones) / 12.0).exp2(), loudness: 0.07, seconds: 0.6)
 }
 
 // A telephone rings twice, as its clapper beats between two bells.
-pub fn ring() {
+fn ring() {
   for burst in [0.0, 0.6] {
     for beat in 0..8 {
       bell = if beat % 2 == 0 { 1175.0 } else { 1480.0 }
@@ -30,7 +51,6 @@ pub fn ring() {
 }
 
 fn strike(frequency: F64, loudness: F64, seconds: F64, delay: F64 = 0.0) {
-  if @is_muted { return }
   if @audio is none and window.supports("AudioContext") { @audio = AudioContext() }
   context = @audio else return
   begins = context.current_time + delay
