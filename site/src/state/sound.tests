@@ -1,5 +1,5 @@
-import test_tabs { BrowserTab, open_tab, wait }
-import ../inspector { center, pick, pull, win_by_hints }
+import test_tabs { BrowserTab, css, open_tab, wait }
+import ../inspector { board, center, pick, pull, win_by_hints }
 
 shared type Ear { heard: List<Sound> = [] }
 
@@ -38,4 +38,23 @@ test "the telephone rings for a win that's uncovered by giving up a drag" {
   tab.press("f")
   tab.press("escape")
   expect tab.is_visible("All lines clear") and rings() == 2
+}
+
+type Ending = escape | lost | dropped_here | dropped_home
+
+test "however a drag ends, nothing chimes before it does, and it rings just if the board is won" {
+  set_time_limit(180s)
+  tab = drag_one_flip_short()
+  so_far = Speaker.heard.size
+  for _ in 0..each(1, 2) { tab.press("f") }
+  expect Speaker.heard[so_far..].all(it => it is :knock)
+  match each(Ending.escape, Ending.lost, Ending.dropped_here, Ending.dropped_home) {
+    :escape => tab.press("escape")
+    :lost => tab.fire_event(css(board), "lostpointercapture")
+    :dropped_here => {}
+    :dropped_home => tab.point_at(css(board), 610.0, 1525.0)
+  }
+
+  tab.pointer_up()
+  expect rings() == 1 + Int(tab.is_visible("All lines clear"))
 }
