@@ -24,6 +24,9 @@ pub var game = resume(@job, @saved.value)
 pub var selected: Piece? = if @saved.found is none { Piece.panel(1) } else { none }
 pub var drag: Drag? = none
 
+// The tangles as they were after the last move or drag.
+var announced = tangles.find(@game.board)
+
 // This changes only with the puzzle, so what's worked out from the wiring isn't redone at each
 // move.
 live start = @game.puzzle.start
@@ -64,10 +67,8 @@ fn resume(job: Job, book: Logbook) -> Game {
 
 // Every change to the game goes through here, so that each one is saved.
 fn change(make_change: fn(edit Game)) {
-  before = tangles.find(@game.board)
   make_change(edit @game)
-  listening.notice(before, tangles.find(@game.board))
-  save()
+  settle()
 }
 
 // The same, for a change that would look like a jump unless it were animated.
@@ -75,6 +76,15 @@ fn change_smoothly(make_change: fn(edit Game)) {
   glide.start(@outlines)
   sound.play(:knock)
   change(make_change)
+}
+
+// A key can change the layout that's hidden under a drag, so the calls that have come clear are
+// announced only once the drag is over.
+fn settle() {
+  save()
+  if @is_dragging { return }
+  listening.notice(@announced, @found)
+  @announced = @found
 }
 
 fn save() {
@@ -97,6 +107,7 @@ fn load(job: Job) {
   listening.forget()
   if job != @job { @selected = none }
   (@job, @game, @drag) = (job, resume(job, @logbook), none)
+  @announced = @found
 }
 
 // Takes in what another tab has done to this board, or the overtime board that it dealt in its
@@ -126,8 +137,8 @@ pub fn open_overtime() {
 pub fn deal_overtime(traffic: Traffic) { open(:overtime(traffic, u32.wrap(Random.below(1 << 32)))) }
 
 pub fn restart() {
-  change_smoothly(it => it = Game(it.puzzle))
   (@selected, @drag) = (none, none)
+  change_smoothly(it => it = Game(it.puzzle))
 }
 
 pub fn select(piece: Piece?) {
@@ -163,7 +174,7 @@ pub fn cancel_drag(pointer: Int) {
 // Gives up the drag, which may uncover a win, or if there's no drag, the selection.
 pub fn let_go() {
   if @is_dragging { glide.start(@outlines) }
-  if @drag.take() is none { @selected = none } else if @is_won { save() }
+  if @drag.take() is none { @selected = none } else { settle() }
 }
 
 pub fn flip(piece: Piece) { change_smoothly(it => it.play(piece, :flip)) }
