@@ -1,6 +1,7 @@
 // The board on a touch screen.
+import random
 import test_tabs { BrowserTab, css, open_blank_tab }
-import ../inspector { Xy, board, center, effort, is_close }
+import ../inspector { Xy, board, center, cords, effort, is_close, pull }
 
 with test_tabs
 
@@ -43,4 +44,56 @@ test "on a phone, a finger that goes 20 pixels slides a panel all of that way" {
   tab = open_touch_screen()
   touch(tab, a_as_dealt, [(20.0, 0.0)])
   expect is_close(center(tab, "A"), (702.0, 1525.0)) and effort(tab) == "1 move"
+}
+
+// The board is from about 300 pixels wide to over 2,000.
+const windows = [(844, 390), (390, 800), (1280, 800), (3840, 2160)]
+
+fn any_way(pixels: F64, edit rng: random.Rng) -> Xy {
+  angle = F64(rng.below(360)).to_radians()
+  (pixels * angle.cos(), pixels * angle.sin())
+}
+
+// On 2 am as it's dealt, this is on the halo of A's cluster.
+fn halo_by(tab: BrowserTab, letter: Str) -> Xy {
+  (x, y) = center(tab, letter)
+  (x + 185.0, y)
+}
+
+test "on a board of any size, a finger that stays within 8 pixels moves no panel, ring or cluster" {
+  set_time_limit(180s)
+  (width, height) = windows[each(0..windows.size)]
+  tab = open_touch_screen(width, height)
+  tab.click("2 am")
+  (dealt, d) = (cords(tab), center(tab, "D"))
+  var rng = random.new(width)
+
+  // Picking D brings up its ring.
+  for at in [halo_by(tab, "A"), d, (d.0 + 210.0, d.1)] {
+    touch(tab, at, List.filled_by(3, _ => any_way(8.0, edit rng)))
+    expect effort(tab) == "0 moves" and cords(tab) == dealt and tab.count(css(".ring")) == 1
+  }
+
+  expect is_picked(tab, "D")
+}
+
+test "on a board of any size, a finger that has gone over 8 pixels drags, even if it comes back" {
+  set_time_limit(180s)
+  (width, height) = windows[each(0..windows.size)]
+  tab = open_touch_screen(width, height)
+  var rng = random.new(width)
+  touch(tab, a_as_dealt, [any_way(8.2, edit rng), (4.0, 0.0)])
+  expect effort(tab) == "1 move"
+  expect center(tab, "A").0.is_near(a_as_dealt.0 + 4.0 * units_per_pixel(tab), 1.0)
+}
+
+test "on a board of any size, a mouse drags once it has gone over 14 of the board's units" {
+  set_time_limit(180s)
+  (width, height) = windows[each(0..windows.size)]
+  tab = open_touch_screen(width, height)
+  for (units, moves) in [(12.0, "0 moves"), (17.0, "1 move")] {
+    pull(tab, a_as_dealt, (a_as_dealt.0 + units, a_as_dealt.1))
+    tab.pointer_up()
+    expect effort(tab) == moves
+  }
 }
