@@ -4,6 +4,7 @@ import ./board { Board }
 import ./clusters { Cluster }
 import ./geometry { Point, Segment, distance }
 import ./moves { Move, Piece }
+import ./scene { Spot }
 
 // A piece is slid by its body, and turned by the ring that's drawn round it once it's selected.
 pub type Grip = body(Piece) | ring(Piece)
@@ -21,8 +22,11 @@ const ring_half_width = 25.0
 // A finger that misses the ring by this much still gets it, unless it lands on a panel.
 const ring_reach = 90.0
 
-// A press that wanders no farther than this is a click, and moves nothing.
+// A mouse that wanders no farther than this on the board has clicked, and moves nothing.
 const click_slack = 14.0
+
+// The same for a tap, but on the screen, since a finger wobbles as much on a board of any size.
+const tap_slack_pixels = 8.0
 
 pub fn ring_radius(piece: Piece, board: Board) -> F64 {
   center = piece.center(board)
@@ -73,23 +77,33 @@ fn ring_within(reach: F64, point: Point, board: Board, selected: Piece?) -> Grip
   if -ring_half_width <= beyond <= reach { :ring(piece) } else { none }
 }
 
+// A finger and a pen both count as a touch. `point` is on the board, and `pixel` is on the screen.
+pub data Pointer { id: Int, is_touch: Bool, point: Point, pixel: Spot }
+
 // A drag is one move, which is only played when it's let go. Until then the page shows a preview.
 pub type Drag {
-  pub readonly pointer: Int,
+  pub readonly start: Pointer,
   pub readonly grip: Grip,
-  start: Point,
   pivot: Point,
   pub readonly move: Move? = none,
 }
 
-pub fn Drag.new(pointer: Int, take grip: Grip, start: Point, board: Board) -> Drag {
-  Drag { pointer, pivot: grip.piece().center(board), grip, start }
+pub fn Drag.new(start: Pointer, take grip: Grip, board: Board) -> Drag {
+  Drag { start, pivot: grip.piece().center(board), grip }
 }
 
-pub fn Drag.follow(edit self, point: Point) {
-  if @move is none and distance(@start, point) <= click_slack { return }
+pub fn Drag.follow(edit self, pointer: Pointer) {
+  if @move is none and is_wobble(@start, pointer) { return }
+  (from, to) = (@start.point, pointer.point)
   @move = match @grip {
-    :body(_) => Move.slide(point.x - @start.x, point.y - @start.y)
-    :ring(_) => Move.turn(bearing.between(@pivot, point) - bearing.between(@pivot, @start))
+    :body(_) => Move.slide(to.x - from.x, to.y - from.y)
+    :ring(_) => Move.turn(bearing.between(@pivot, to) - bearing.between(@pivot, from))
   }
+}
+
+fn is_wobble(from: Pointer, to: Pointer) -> Bool {
+  if not from.is_touch { return distance(from.point, to.point) <= click_slack }
+
+  // A browser's fractions of a pixel aren't exact, so a step of just 8 can come as 8.00001.
+  from.pixel.distance_to(to.pixel).round_to(2) <= tap_slack_pixels
 }

@@ -5,7 +5,7 @@ import ../rules/chatter
 import ../rules/clusters
 import ../rules/game { Game }
 import ../rules/geometry { Point }
-import ../rules/gesture { Drag, Grip }
+import ../rules/gesture { Drag, Grip, Pointer }
 import ../rules/logbook { Logbook }
 import ../rules/moves { Move, Piece }
 import ../rules/scene
@@ -148,27 +148,27 @@ pub fn select(piece: Piece?) {
 pub fn grip_at(point: Point) -> Grip? { gesture.grip_at(point, @shown, @hanging, @selected) }
 
 // A second finger is ignored for as long as the first is holding something.
-pub fn press(pointer: Int, point: Point) {
-  cancel_drag(pointer)
+pub fn press(pointer: Pointer) {
+  cancel_drag(pointer.id)
   if @drag is not none { return }
-  grip = grip_at(point)
+  grip = grip_at(pointer.point)
   @selected = grip.map(it => it.piece())
-  @drag = grip.map(it => Drag(pointer, it, point, @game.board))
+  @drag = grip.map(it => Drag(pointer, it, @game.board))
 }
 
-pub fn drag_to(pointer: Int, point: Point) {
-  if edit @drag is some(drag) and drag.pointer == pointer { drag.follow(point) }
+pub fn drag_to(pointer: Pointer) {
+  if edit @drag is some(drag) and drag.start.id == pointer.id { drag.follow(pointer) }
 }
 
-pub fn release(pointer: Int) {
-  if @drag?.pointer != pointer { return }
+pub fn release(pointer: Pointer) {
+  if @drag?.start.id != pointer.id { return }
   finished = @drag.take() else return
   if finished.move is some(move) { change(it => it.play(finished.grip.piece(), move)) }
 }
 
 // Puts back whatever the pointer was holding.
-pub fn cancel_drag(pointer: Int) {
-  if @drag?.pointer == pointer { let_go() }
+pub fn cancel_drag(pointer_id: Int) {
+  if @drag?.start.id == pointer_id { let_go() }
 }
 
 // Gives up the drag, which may uncover a win, or if there's no drag, the selection.

@@ -1,9 +1,9 @@
 // The switchboard itself.
 import ../rules/geometry { Point }
-import ../rules/gesture
+import ../rules/gesture { Pointer }
 import ../rules/moves
 import ../rules/panel { board_size }
-import ../rules/scene
+import ../rules/scene { Spot }
 import ../state/glide
 import ../state/listening
 import ../state/play
@@ -21,9 +21,9 @@ pub view BoardView() {
       viewBox="0 0 {board_size} {board_size}"
       role="img"
       aria-label="The switchboard"
-      on.pointerdown={if event.button == 0 { play.press(event.id, point_of(event)) }}
-      on.pointermove={play.drag_to(event.id, point_of(event))}
-      on.pointerup={play.release(event.id)}
+      on.pointerdown={if event.button == 0 { play.press(pointer_of(event)) }}
+      on.pointermove={play.drag_to(pointer_of(event))}
+      on.pointerup={play.release(pointer_of(event))}
       on.pointercancel={play.cancel_drag(event.id)}
       on.lostpointercapture={play.cancel_drag(event.id)}
       on.dblclick={if play.grip_at(point_of(event)) is some(:body(piece)) { play.flip(piece) }}
@@ -55,6 +55,15 @@ pub view BoardView() {
     </svg>
     if play.is_won { <p class="plaque" role="status">"All lines clear"</p> }
   </div>
+}
+
+fn pointer_of(event: PointerEvent) -> Pointer {
+  Pointer {
+    id: event.id,
+    is_touch: event.touch or event.pen,
+    point: point_of(event),
+    pixel: Spot { x: event.client_x, y: event.client_y },
+  }
 }
 
 fn point_of(event: PointerEvent) -> Point {

@@ -77,6 +77,13 @@ test "a second finger takes nothing, and an interrupted touch puts its panel bac
   expect center(tab, "A") == a
 }
 
+// The test browser has no pen.
+test "a pen is taken for a finger, and a mouse isn't" {
+  mouse = PointerEvent { x: 90.0, y: 50.0, width: 400.0 }
+  finger = pointer_of(PointerEvent { ..mouse, touch: true })
+  expect pointer_of(PointerEvent { ..mouse, pen: true }) == finger and pointer_of(mouse) != finger
+}
+
 test "the figures stay right as a panel is dragged through the largest knot" {
   set_time_limit(120s)
   tab = open_tab("/")
