@@ -1,7 +1,7 @@
 // The board on a touch screen.
 import random
-import test_tabs { BrowserTab, css, open_blank_tab }
-import ../inspector { Xy, board, center, cords, effort, is_close, pull }
+import test_tabs { BrowserTab, css, open_blank_tab, wait }
+import ../inspector { Xy, board, center, cords, effort, is_close, pull, shows_back }
 
 with test_tabs
 
@@ -96,4 +96,36 @@ test "on a board of any size, a mouse drags once it has gone over 14 of the boar
     tab.pointer_up()
     expect effort(tab) == moves
   }
+}
+
+fn tap(tab: BrowserTab, at: Xy) { touch(tab, at, [(4.0, 0.0)]) }
+
+// Some browsers do this after two taps, each by its own rules. The test browser never does.
+fn report_double_click(tab: BrowserTab, letter: Str) {
+  tab.fire_event(css("[data-panel={letter}]"), "dblclick")
+}
+
+test "a double tap flips a panel once, whether or not the browser reports a double click" {
+  tab = open_touch_screen()
+  was_back = shows_back(tab, "A")
+  tap(tab, a_as_dealt)
+  wait(100ms)
+  tap(tab, a_as_dealt)
+  if each(false, true) { report_double_click(tab, "A") }
+  wait(1s)
+  expect shows_back(tab, "A") != was_back
+  expect center(tab, "A") == a_as_dealt and effort(tab) == "1 move"
+}
+
+test "taps that are a second apart, or on two panels, flip nothing" {
+  tab = open_touch_screen()
+  dealt = cords(tab)
+  for pause in [1s, 1s, 100ms] {
+    tap(tab, a_as_dealt)
+    wait(pause)
+  }
+
+  tap(tab, center(tab, "B"))
+  wait(1s)
+  expect cords(tab) == dealt and is_picked(tab, "B") and effort(tab) == "0 moves"
 }
