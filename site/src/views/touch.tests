@@ -1,7 +1,7 @@
 // The board on a touch screen.
 import random
 import test_tabs { BrowserTab, css, open_blank_tab, wait }
-import ../inspector { Xy, board, center, cords, effort, is_close, pull, shows_back }
+import ../inspector { Xy, board, center, cords, effort, is_close, pick, pull, shows_back }
 
 with test_tabs
 
@@ -128,4 +128,86 @@ test "taps that are a second apart, or on two panels, flip nothing" {
   tap(tab, center(tab, "B"))
   wait(1s)
   expect cords(tab) == dealt and is_picked(tab, "B") and effort(tab) == "0 moves"
+}
+
+test "a double tap does what a double click does there, on a panel, a halo, a ring or nothing" {
+  set_time_limit(180s)
+  tab = open_touch_screen()
+  tab.set_reduced_motion(true)
+  tab.click("2 am")
+  (a, d) = (center(tab, "A"), center(tab, "D"))
+  (at, moves) = each(
+    (a, "1 move"),
+    (halo_by(tab, "C"), "1 move"),
+    ((d.0 + 210.0, d.1), "0 moves"),
+    ((1900.0, 100.0), "0 moves"),
+  )
+  touch(tab, d, [])
+  for _ in 0..2 { tap(tab, at) }
+  tapped = cords(tab)
+  expect effort(tab) == moves
+  tab.press("ctrl+z")
+  touch(tab, d, [])
+  tab.point_at(css(board), at.0, at.1)
+  tab.double_click(css(board))
+  expect cords(tab) == tapped and effort(tab) == moves
+}
+
+type Ending = lift | lift_late | drag | interrupt | escape
+
+fn end_touch(tab: BrowserTab, at: Xy, ending: Ending) {
+  match ending {
+    :lift => {}
+    :lift_late => wait(500ms)
+    // It comes back exactly, so the drag is no move itself.
+    :drag => for x in [at.0 + 100.0, at.0] { tab.finger_move(css(board), x, at.1) }
+    :interrupt => return tab.cancel_touch()
+    :escape => tab.press("escape")
+  }
+
+  tab.finger_up()
+}
+
+test "among any touches, just each pair of quick taps on one panel flips, whatever's reported" {
+  set_time_limit(240s)
+  tab = open_touch_screen()
+  tab.set_reduced_motion(true)
+
+  // The last of these is on nothing.
+  (letters, spots) = (["A", "B"], [center(tab, "A"), center(tab, "B"), (1000.0, 1000.0)])
+  var backs = letters.map(letter => shows_back(tab, letter))
+  var rng = random.new(each(1, 2)), spot = 0, taps_in_a_row = 0, flips = 0
+  for step in 0..60 {
+    pause = if rng.chance(0.8) { [100ms, 400ms][rng.below(2)] } else { 401ms }
+    next = if rng.chance(0.7) and spot < 2 { spot } else { rng.below(3) }
+    ending = if rng.chance(0.6) { Ending.lift } else { Ending.all[rng.below(Ending.all.size)] }
+    if pause > 400ms or next != spot { taps_in_a_row = 0 }
+    spot = next
+    taps_in_a_row = if ending is :lift | :lift_late and spot < 2 { taps_in_a_row + 1 } else { 0 }
+    if taps_in_a_row > 0 and taps_in_a_row % 2 == 0 {
+      backs[spot] = not backs[spot]
+      flips += 1
+    }
+
+    wait(pause)
+    tab.finger_down(css(board), spots[spot].0, spots[spot].1)
+    end_touch(tab, spots[spot], ending)
+    if rng.chance(0.5) and letters.get(spot) is some(letter) { report_double_click(tab, letter) }
+    expect (step, effort(tab)) == (step, flips.with_noun("move", "moves"))
+    expect letters.map(letter => shows_back(tab, letter)) == backs
+  }
+
+  expect flips >= 5
+}
+
+test "a tap makes no pair with a click, or with a tap on another board" {
+  tab = open_touch_screen()
+  pick(tab, "A")
+  tap(tab, a_as_dealt)
+  pick(tab, "A")
+  tap(tab, a_as_dealt)
+  expect effort(tab) == "0 moves"
+  tab.click("11 pm")
+  tap(tab, center(tab, "A"))
+  expect effort(tab) == "0 moves"
 }
