@@ -28,6 +28,9 @@ const click_slack = 14.0
 // The same for a tap, but on the screen, since a finger wobbles as much on a board of any size.
 const tap_slack_pixels = 8.0
 
+// The longest pause between the two taps of a double tap.
+const double_tap_ms = 400.0
+
 pub fn ring_radius(piece: Piece, board: Board) -> F64 {
   center = piece.center(board)
   var radius = 0.0
@@ -78,18 +81,27 @@ fn ring_within(reach: F64, point: Point, board: Board, selected: Piece?) -> Grip
 }
 
 // A finger and a pen both count as a touch. `point` is on the board, and `pixel` is on the screen.
-pub data Pointer { id: Int, is_touch: Bool, point: Point, pixel: Spot }
+pub data Pointer { id: Int, is_touch: Bool, point: Point, pixel: Spot, time_ms: F64 }
+
+// A tap that could be the first half of a double tap.
+pub type Tap { piece: Piece, ended_ms: F64 }
 
 // A drag is one move, which is only played when it's let go. Until then the page shows a preview.
 pub type Drag {
   pub readonly start: Pointer,
   pub readonly grip: Grip,
   pivot: Point,
+  tap_before: Tap?,
   pub readonly move: Move? = none,
 }
 
-pub fn Drag.new(start: Pointer, take grip: Grip, board: Board) -> Drag {
-  Drag { start, pivot: grip.piece().center(board), grip }
+pub fn Drag.new(
+  start: Pointer,
+  take grip: Grip,
+  board: Board,
+  take tap_before: Tap? = none,
+) -> Drag {
+  Drag { start, pivot: grip.piece().center(board), grip, tap_before }
 }
 
 pub fn Drag.follow(edit self, pointer: Pointer) {
@@ -106,4 +118,17 @@ fn is_wobble(from: Pointer, to: Pointer) -> Bool {
 
   // A browser's fractions of a pixel aren't exact, so a step of just 8 can come as 8.00001.
   from.pixel.distance_to(to.pixel).round_to(2) <= tap_slack_pixels
+}
+
+// What a press comes to when it's let go.
+pub type Outcome = moved(Move) | tapped(Tap) | double_tapped | nothing
+
+pub fn Drag.outcome(self, ended_ms: F64) -> Outcome {
+  if @move is some(move) { return :moved(move) }
+  if not @start.is_touch { return :nothing }
+  :body(piece) = @grip else return :nothing
+  is_second = @tap_before is some(first)
+    and first.piece == piece
+    and @start.time_ms - first.ended_ms <= double_tap_ms
+  if is_second { :double_tapped } else { :tapped(Tap { piece, ended_ms }) }
 }

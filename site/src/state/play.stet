@@ -5,7 +5,7 @@ import ../rules/chatter
 import ../rules/clusters
 import ../rules/game { Game }
 import ../rules/geometry { Point }
-import ../rules/gesture { Drag, Grip, Pointer }
+import ../rules/gesture { Drag, Grip, Pointer, Tap }
 import ../rules/logbook { Logbook }
 import ../rules/moves { Move, Piece }
 import ../rules/scene
@@ -23,6 +23,10 @@ pub var game = resume(@job, @saved.value)
 // A newcomer finds a panel already picked, so that its ring and the buttons are there to be seen.
 pub var selected: Piece? = if @saved.found is none { Piece.panel(1) } else { none }
 pub var drag: Drag? = none
+
+// The next press takes this, so a drag or an interrupted touch parts the taps on either side of it.
+var unpaired_tap: Tap? = none
+var was_last_press_touch = false
 
 // The tangles as they were after the last move or drag.
 var announced = tangles.find(@game.board)
@@ -106,7 +110,7 @@ fn load(job: Job) {
   glide.finish()
   listening.forget()
   if job != @job { @selected = none }
-  (@job, @game, @drag) = (job, resume(job, @logbook), none)
+  (@job, @game, @drag, @unpaired_tap) = (job, resume(job, @logbook), none, none)
   @announced = @found
 }
 
@@ -137,7 +141,7 @@ pub fn open_overtime() {
 pub fn deal_overtime(traffic: Traffic) { open(:overtime(traffic, u32.wrap(Random.below(1 << 32)))) }
 
 pub fn restart() {
-  (@selected, @drag) = (none, none)
+  (@selected, @drag, @unpaired_tap) = (none, none, none)
   change_smoothly(it => it = Game(it.puzzle))
 }
 
@@ -149,11 +153,13 @@ pub fn grip_at(point: Point) -> Grip? { gesture.grip_at(point, @shown, @hanging,
 
 // A second finger is ignored for as long as the first is holding something.
 pub fn press(pointer: Pointer) {
+  @was_last_press_touch = pointer.is_touch
+  tap_before = @unpaired_tap.take()
   cancel_drag(pointer.id)
   if @drag is not none { return }
   grip = grip_at(pointer.point)
   @selected = grip.map(it => it.piece())
-  @drag = grip.map(it => Drag(pointer, it, @game.board))
+  @drag = grip.map(it => Drag(pointer, it, @game.board, tap_before))
 }
 
 pub fn drag_to(pointer: Pointer) {
@@ -163,7 +169,18 @@ pub fn drag_to(pointer: Pointer) {
 pub fn release(pointer: Pointer) {
   if @drag?.start.id != pointer.id { return }
   finished = @drag.take() else return
-  if finished.move is some(move) { change(it => it.play(finished.grip.piece(), move)) }
+  piece = finished.grip.piece()
+  match finished.outcome(pointer.time_ms) {
+    :moved(move) => change(it => it.play(piece, move))
+    :tapped(tap) => @unpaired_tap = tap
+    :double_tapped => flip(piece)
+    :nothing => {}
+  }
+}
+
+// Some browsers report a double click for taps too, but `release` has already judged those.
+pub fn double_click(point: Point) {
+  if not @was_last_press_touch and grip_at(point) is some(:body(piece)) { flip(piece) }
 }
 
 // Puts back whatever the pointer was holding.

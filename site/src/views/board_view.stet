@@ -26,7 +26,7 @@ pub view BoardView() {
       on.pointerup={play.release(pointer_of(event))}
       on.pointercancel={play.cancel_drag(event.id)}
       on.lostpointercapture={play.cancel_drag(event.id)}
-      on.dblclick={if play.grip_at(point_of(event)) is some(:body(piece)) { play.flip(piece) }}
+      on.dblclick={play.double_click(point_of(event))}
       on.wheel={turn_by_wheel(event)}
     >
       <Paints/>
@@ -63,6 +63,7 @@ fn pointer_of(event: PointerEvent) -> Pointer {
     is_touch: event.touch or event.pen,
     point: point_of(event),
     pixel: Spot { x: event.client_x, y: event.client_y },
+    time_ms: event.time_stamp,
   }
 }
 

@@ -45,7 +45,8 @@ view Help(on.close) {
           <dd>"Pick a panel and drag its ring, or roll the wheel over it."</dd>
           <dt>"Flip"</dt>
           <dd>
-            "Double-click a panel. Its sockets count clockwise on the pale side, and anticlockwise on the dark side. "
+            "Double-click or double-tap a panel. "
+            "Its sockets count clockwise on the pale side, and anticlockwise on the dark side. "
             "Either side may be the right one."
           </dd>
           <dt>"Turn over a cluster"</dt>

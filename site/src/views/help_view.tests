@@ -1,4 +1,4 @@
-import test_tabs { open_tab, role }
+import test_tabs { css, open_tab, role }
 import ../inspector { effort }
 
 with test_tabs
@@ -12,6 +12,13 @@ test "the help lists the keys, which move nothing while it's open" {
   expect effort(tab) == "0 moves"
   tab.press("f")
   expect effort(tab) == "1 move"
+}
+
+test "the help says that a double tap flips" {
+  tab = open_tab("/")
+  tab.click("How to play")
+  expect tab.texts(css(".moves dt"))[2] == "Flip"
+  expect tab.texts(css(".moves dd"))[2].starts_with("Double-click or double-tap a panel.")
 }
 
 test "the sound stays off after a reload" {
