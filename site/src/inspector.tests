@@ -15,6 +15,11 @@ pub fn corners(tab: BrowserTab, letter: Str) -> List<Xy> {
   read_points(tab, "[data-panel={letter}] .rim")
 }
 
+// Every panel's corners, from A on, however the panels are stacked.
+pub fn outlines(tab: BrowserTab) -> List<List<Xy>> {
+  tab.texts(css(".panel .letter")).sorted().map(letter => corners(tab, letter))
+}
+
 pub fn center(tab: BrowserTab, letter: Str) -> Xy {
   label = css("[data-panel={letter}] .letter")
   number =
@@ -57,11 +62,11 @@ fn crosses_outline(cord: [Xy], outline: [Xy]) -> Bool {
 // Every figure on the page has to agree with what an onlooker would count in the drawing.
 pub fn expect_honest_figures(tab: BrowserTab) {
   lines = cords(tab)
-  outlines = tab.texts(css(".panel .letter")).map(letter => corners(tab, letter))
+  panels = outlines(tab)
   var crossings = 0, overruns = 0, clear = 0
   for i, line in lines {
     crossed = lines.count(other => other != line and do_cross(line[0], line[1], other[0], other[1]))
-    overrun = outlines.count(outline => crosses_outline(line, outline))
+    overrun = panels.count(outline => crosses_outline(line, outline))
     (crossings, overruns) = (crossings + crossed, overruns + overrun)
     is_clear = crossed + overrun == 0
     if is_clear { clear += 1 }

@@ -38,6 +38,14 @@ test "a run of nudges is one move, until the piece or the kind of move changes" 
   expect game.board == game.puzzle.start
 }
 
+test "a cluster doesn't creep as a trackpad takes it round a full circle" {
+  var game = Game(Shift.small_hours.deal())
+  cluster = clusters.find(game.board)[0]
+  expect cluster.members.has(0)
+  for _ in 0..360 { game.nudge(:cluster(cluster), :turn(1)) }
+  expect game.board.poses() == game.puzzle.start.poses() and game.move_count == 1
+}
+
 test "a move that changes nothing isn't counted" {
   var game = new_game(1)
   game.play(:panel(0), :slide(0, 0))

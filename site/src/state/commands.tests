@@ -1,7 +1,7 @@
-import test_tabs { css, open_tab, wait }
+import test_tabs { BrowserTab, css, open_tab, wait }
 import ../inspector {
   center, corners, effort, expect_honest_figures, focus_panel, has_turned, heading, pull,
-  shows_back,
+  shows_back, tangle_count, outlines,
 }
 
 with test_tabs
@@ -86,4 +86,30 @@ test "no key that scrolls is a move while the focus is in something to read" {
     tab.press(key)
     expect (key, effort(tab)) == (key, "0 moves")
   }
+}
+
+fn take_first_cluster(shift: Str) -> BrowserTab {
+  tab = open_tab("/")
+  tab.click(shift)
+  focus_panel(tab, "A")
+  tab.press("g")
+  tab
+}
+
+test "a cluster that's turned and turned back is just as it was dealt" {
+  set_time_limit(120s)
+  tab = take_first_cluster("4 am")
+  dealt = outlines(tab)
+  for key in List.filled(6, "e") + List.filled(6, "q") { tab.press(key) }
+  expect center(tab, "A") == (1039.0, 834.0)
+  expect outlines(tab) == dealt and tangle_count(tab) == 37 and effort(tab) == "1 move"
+}
+
+test "a cluster that's squeezed on its way round a full circle ends just as it was dealt" {
+  set_time_limit(120s)
+  tab = take_first_cluster("6 am")
+  dealt = outlines(tab)
+  for _ in 0..24 { tab.press("e") }
+  expect center(tab, "A") == (336.0, 468.0)
+  expect outlines(tab) == dealt and tangle_count(tab) == 80 and effort(tab) == "1 move"
 }
