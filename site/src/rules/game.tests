@@ -46,6 +46,27 @@ test "a cluster doesn't creep as a trackpad takes it round a full circle" {
   expect game.board.poses() == game.puzzle.start.poses() and game.move_count == 1
 }
 
+test "from any layout, a run of turns is at each step just one turn by its total" (
+  seed: u32,
+  steps: List<i16>,
+) {
+  puzzle = each(Shift.small_hours, Shift.dead_of_night, Shift.first_light).deal()
+  var rng = random.new(seed)
+  poses = puzzle.start.poses().map(it => it.moved_to(rng.below(2000), rng.below(2000)))
+  began = Game.resume(puzzle, Standing { poses, move_count: 0, hint_count: 0 })
+  for piece in clusters.find(began.board).map(it => Piece.cluster(it)) + [Piece.panel(0)] {
+    var game = copy began, total = 0
+    for degrees in steps {
+      game.nudge(piece, :turn(degrees))
+      total += degrees
+      expect game.board == began.preview(piece, :turn(total))
+    }
+
+    game.nudge(piece, :turn(360 * rng.between(-2, 2) - total))
+    expect game.board.poses() == poses
+  }
+}
+
 test "a move that changes nothing isn't counted" {
   var game = new_game(1)
   game.play(:panel(0), :slide(0, 0))
@@ -166,6 +187,7 @@ fn Diary.write(edit self, poses: [Pose]) -> Bool {
 test "however far it's taken, the history agrees with a plain list of layouts" (steps: List<Step>) {
   var game = Game(Shift.small_hours.deal())
   var diary = Diary { layouts: [game.board.poses()] }, run: (Target, Bool)? = none
+  var run_degrees = 0
   for step in steps + List.filled(4, Step.undo) + List.filled(5, Step.redo) {
     place = diary.place
     match step {
@@ -178,10 +200,19 @@ test "however far it's taken, the history agrees with a plain list of layouts" (
         piece = piece_of(target, game.board)
         poses = moves.poses_after(game.board, piece, move_of(push))
         kind = if push is :over { none } else { some((target, push is :left | :far_left)) }
+        degrees = if move_of(push) is :turn(angle) { angle } else { 0 }
         if kind is not none and run == kind {
-          diary.layouts[place] = poses
+          // A run of slides goes a step at a time, but a run of turns is one turn by its total.
+          var began = copy game.board
+          began.arrange(diary.layouts[place - 1])
+          run_degrees += degrees
+          diary.layouts[place] = if degrees == 0 {
+            poses
+          } else {
+            moves.poses_after(began, piece, :turn(run_degrees))
+          }
         } else if diary.write(poses) {
-          run = kind
+          (run, run_degrees) = (kind, degrees)
         }
 
         game.nudge(piece, move_of(push))

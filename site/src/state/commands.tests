@@ -113,3 +113,34 @@ test "a cluster that's squeezed on its way round a full circle ends just as it w
   expect center(tab, "A") == (336.0, 468.0)
   expect outlines(tab) == dealt and tangle_count(tab) == 80 and effort(tab) == "1 move"
 }
+
+test "a quarter turn by keys or by buttons leaves a cluster where its ring would" {
+  set_time_limit(120s)
+  tab = take_first_cluster("6 am")
+  dealt = outlines(tab)
+
+  // The ring's middle is at 1155, 1150.
+  pull(tab, (266.0, 261.0), (2044.0, 261.0))
+  tab.pointer_up()
+  by_ring = outlines(tab)
+  tab.click("Undo")
+  wait(1s)
+  expect outlines(tab) == dealt and by_ring != dealt
+  is_by_key = each(true, false)
+  for _ in 0..6 {
+    if is_by_key { tab.press("e") } else { tab.click("Turn right") }
+  }
+
+  expect outlines(tab) == by_ring
+}
+
+test "the wheel and the keys make one run, and take back each other's turns of a cluster" {
+  set_time_limit(120s)
+  tab = take_first_cluster("2 am")
+  dealt = outlines(tab)
+  tab.press("q")
+
+  // Each of these is one degree.
+  for _ in 0..15 { tab.scroll_by(css(".ring g:nth-of-type(2) .knob"), 0.0, 4.0) }
+  expect outlines(tab) == dealt and effort(tab) == "1 move"
+}
