@@ -2,6 +2,7 @@
 import json { Json }
 import extra/undo { History }
 import ../boards/puzzle { Puzzle }
+import ./bearing { Bearing }
 import ./board { Board, is_wired_alike }
 import ./moves { Move, Piece }
 import ./panel { Panel, Pose }
@@ -16,6 +17,19 @@ data Snapshot { poses: List<Pose>, move_count: Size }
 pub data Standing { poses: List<Pose>, move_count: Size, hint_count: Size }
 Standing is Json
 
+// The small steps that make up the latest move. A turn may round a cluster's places, push it back
+// from the edge or squeeze it, so each one is worked out afresh from the board that the run began
+// on.
+type Run = slides(Piece) | turns(piece: Piece, from: Board, degrees: Bearing)
+
+fn Run.begin(board: Board, piece: Piece, move: Move) -> Run? {
+  match move {
+    :slide(_, _) => Run.slides(piece)
+    :turn(degrees) => Run.turns(piece, board, bearing.wrap(degrees))
+    :flip => none
+  }
+}
+
 pub type Game {
   pub readonly puzzle: Puzzle,
   pub readonly board: Board,
@@ -23,7 +37,7 @@ pub type Game {
   // Undo doesn't take a hint off the count, since the player has seen it.
   pub readonly hint_count: Size = 0,
   history: History<Snapshot> = History<Snapshot>.new(max_steps: undo_limit),
-  last_nudge: (Piece, Move)? = none,
+  run: Run? = none,
 }
   // No call is ever unplugged: whatever is played, every cord is in the sockets that it began in.
   claim is_wired_alike(@board, @puzzle.start)
@@ -31,7 +45,10 @@ pub type Game {
   // Nothing hides a hint, so a game that had one can't set a best score.
   claim every method except [hint] { @hint_count == old @hint_count }
   claim @history.max_steps == undo_limit
-  claim if @last_nudge is not none { @history.can_undo() and not @history.can_redo() }
+  claim if @run is not none { @history.can_undo() and not @history.can_redo() }
+  claim if @run is some(:turns(piece, from, degrees)) {
+    @board.poses() == moves.poses_after(from, piece, :turn(degrees))
+  }
 
 pub fn Game.new(take puzzle: Puzzle) -> Game {
   claim result.puzzle == puzzle and result.board == puzzle.start
@@ -95,7 +112,12 @@ pub fn Game.play(edit self, piece: Piece, move: Move) {
 
 // Plays one small step. A run of turns, or of slides, of the same piece counts as a single move.
 pub fn Game.nudge(edit self, piece: Piece, move: Move) {
-  claim @board.poses() == moves.poses_after(old @board, piece, move)
+  // `turns_add_up` says where the later turns of a cluster's run put it.
+  claim if moves.poses_after(old @board, piece, move) returns poses {
+    @board.poses() == poses
+      or (piece is :cluster(_) and move is :turn(_) and is_turning(old self, piece))
+  }
+
   claim old @move_count <= @move_count <= old @move_count + 1
 
   // Undo takes back a whole run.
@@ -104,20 +126,45 @@ pub fn Game.nudge(edit self, piece: Piece, move: Move) {
     @can_undo() and @step_behind() == old @step_behind()
   }
 
-  poses = moves.poses_after(@board, piece, move)
-  if @last_nudge is some((last_piece, last_move))
-      and last_piece == piece
-      and are_alike(last_move, move) {
-    @board.arrange(poses)
-  } else if @advance(poses) {
-    @last_nudge = (piece, move)
+  if move is :turn(step) and @run is some(:turns(turned, from, so_far)) and turned == piece {
+    degrees = bearing.wrap(so_far + bearing.wrap(step))
+    @board.arrange(moves.poses_after(from, piece, :turn(degrees)))
+    @run = Run.turns(piece, from, degrees)
+  } else if move is :slide(_, _) and @run == Run.slides(piece) {
+    @board.arrange(moves.poses_after(@board, piece, move))
+  } else {
+    run = Run.begin(@board, piece, move)
+    if @advance(moves.poses_after(@board, piece, move)) { @run = run }
   }
 }
 
-table are_alike(a: Move, b: Move) -> Bool {
-  :slide(_, _) | :slide(_, _) => true
-  :turn(_)     | :turn(_)     => true
-  _            | _            => false
+spec fn is_turning(game: Game, piece: Piece) -> Bool {
+  game.run is some(:turns(turned, _, _)) and turned == piece
+}
+
+// Nothing calls this. It's here for its claims, which are about a whole run of turns.
+fn turns_add_up(began: Game, piece: Piece, steps: [Int]) -> Game {
+  proved require not is_turning(began, piece)
+  proved require any panel in 0..began.board.panels.size { piece.holds(panel) }
+
+  // It's one turn of the ring by the total.
+  claim if began.preview(piece, :turn(steps.sum().floor_mod(360))) returns turned {
+    result.board == turned
+  }
+
+  // Turning back, or going round in whole circles, leaves every panel where it was.
+  claim if steps.sum() % 360 == 0 { result.board == began.board }
+
+  var game = copy began
+  for at, step in steps {
+    invariant game.puzzle == began.puzzle
+    invariant game.run == Run.turns(piece, began.board, steps[..at].sum().floor_mod(360))
+      or (identical(game, began) and steps[..at].sum() % 360 == 0)
+
+    game.nudge(piece, :turn(step))
+  }
+
+  game
 }
 
 // Returns false, and counts no move, if nothing would change.
@@ -126,7 +173,7 @@ fn Game.advance(edit self, poses: [Pose]) -> Bool {
   @history.record(@snapshot())
   @board.arrange(poses)
   @move_count += 1
-  @last_nudge = none
+  @run = none
   true
 }
 
@@ -203,7 +250,7 @@ pub fn Game.undo(edit self) {
 
   var snapshot = @snapshot()
   if not @history.undo(edit snapshot) { return }
-  @last_nudge = none
+  @run = none
   @restore(snapshot)
 }
 
@@ -214,7 +261,7 @@ pub fn Game.redo(edit self) {
 
   var snapshot = @snapshot()
   if not @history.redo(edit snapshot) { return }
-  @last_nudge = none
+  @run = none
   @restore(snapshot)
 }
 
@@ -225,6 +272,8 @@ fn Game.snapshot(self) -> Snapshot {
 }
 
 fn Game.restore(edit self, snapshot: Snapshot) {
+  proved require @run is none
+
   @board.arrange(snapshot.poses)
   @move_count = snapshot.move_count
 }

@@ -46,6 +46,8 @@ spec fn sent(pose: Pose, move: Move) -> Pose {
 
 spec fn on_board(place: Int) -> Int { max(margin, min(place, board_size - margin)) }
 
+spec fn is_on_board(place: Int) -> Bool { place == on_board(place) }
+
 fn is_at_edge(pose: Pose) -> Bool {
   min(pose.x, pose.y) == margin or max(pose.x, pose.y) == board_size - margin
 }
@@ -79,6 +81,9 @@ pub fn poses_after(board: Board, piece: Piece, move: Move) -> List<Pose> {
   claim every i, panel in board.panels {
     if piece == :panel(i) { result[i] == sent(panel.pose, move) }
   }
+
+  // Whole circles leave every panel where it was.
+  claim if move is :turn(degrees) and degrees % 360 == 0 { result == board.poses() }
 
   // A cluster's panels all turn by the same angle, or are mirrored in the same direction.
   claim every i, panel in board.panels {
@@ -167,8 +172,16 @@ fn shift_onto_board(targets: [Point], piece: Piece) -> Point {
     }
   }
 
+  claim if every target in targets { is_on_board(target.x) and is_on_board(target.y) } {
+    result == Point { x: 0, y: 0 }
+  }
+
   var xs = List<Int>(), ys = List<Int>()
   for i, target in targets {
+    invariant if every other in targets { is_on_board(other.x) and is_on_board(other.y) } {
+      (every x in xs { is_on_board(x) }) and every y in ys { is_on_board(y) }
+    }
+
     invariant if piece is :panel(only) {
       if only < i {
         xs == [targets[only].x] and ys == [targets[only].y]
