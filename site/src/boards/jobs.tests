@@ -57,3 +57,13 @@ test "an overtime seed deals what it did when games were first saved" {
   expect Traffic.all.map(traffic => fingerprint(seeds.map(seed => Job.overtime(traffic, seed))))
     == ["1f4aa5a0f523fbe3", "daa7e848282db890", "4efbc860c03474c1"]
 }
+
+test "the lowest overtime seeds deal what they did when games were first saved" {
+  set_time_limit(120s)
+  expect wiring(Job.overtime(:frantic, 29).deal().start)
+    == "I1-K5 E2-L3 I2-L2 J6-L1 A1-B2 D2-E4 D4-K3 C5-J4 A3-I4 I3-J5 A2-C3 G4-L5 G5-J1 B1-C2 E3-F5 D1-F4 H4-I5 H3-K1"
+
+  seeds = List.filled_by(500, i => u32(i))
+  expect Traffic.all.map(traffic => fingerprint(seeds.map(seed => Job.overtime(traffic, seed))))
+    == ["b50d5111587438f6", "f2f65ae83086192c", "609e7f22268875a2"]
+}
