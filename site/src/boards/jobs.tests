@@ -67,3 +67,22 @@ test "the lowest overtime seeds deal what they did when games were first saved" 
   expect Traffic.all.map(traffic => fingerprint(seeds.map(seed => Job.overtime(traffic, seed))))
     == ["b50d5111587438f6", "f2f65ae83086192c", "609e7f22268875a2"]
 }
+
+// Some of the dealer's numbers decide very few boards. Each of these is one that the edit beside it
+// would alter. To find one for another number, make the edit and compare the deals, seed by seed.
+const borderline_boards: List<(Traffic, u32, Text)> = [
+  (:frantic, 3153, "c0f92823020d6680"),   // `clearance` at 69.5
+  (:frantic, 456, "0c3671ccc432dffb"),    // `clearance` at 70.5
+  (:frantic, 17, "6a50ba2ecf7046d3"),     // `most_links` at 7
+  (:frantic, 547, "0c519dafa026ef36"),    // `elbow_room` at 89
+  (:quiet, 79, "05b57d5dfc6707c0"),       // `fit` trying 25 angles
+  (:quiet, 92_099, "37d59da89369cdf0"),   // `fit` trying 9 sides
+  (:quiet, 851_803, "d138fe420cf83a73"),  // `deal` asking for 2 tangles
+  (:quiet, 4625, "e5186d2881eba2ce"),     // `deal` asking for 4 tangles
+]
+
+test "the boards at the edge of the dealer's limits are as they were when games were first saved" {
+  for (traffic, seed, released) in borderline_boards {
+    expect (seed, fingerprint([Job.overtime(traffic, seed)])) == (seed, released)
+  }
+}
