@@ -72,6 +72,8 @@ pub spec fn is_wired_alike(a: Board, b: Board) -> Bool {
   }
 }
 
+pub fn Board.numbers(self) -> List<Size> { List.filled_by(@panels.size, i => i) }
+
 pub fn Board.poses(self) -> List<Pose> { @panels.map(panel => panel.pose) }
 
 // So a claim about a board's wiring and its poses leaves nothing out.

@@ -54,16 +54,14 @@ pub fn grip_at(point: Point, board: Board, hanging: [Cluster], selected: Piece?)
     }
   }
 
-  nearby = try numbers(board).first_where(panel => is_near(point, board, panel, 0.0))
+  nearby = try board.numbers().first_where(panel => is_near(point, board, panel, 0.0))
   :body(:panel(nearby))
 }
 
 // The panels from the bottom one to the top one. Those that are selected are lifted.
 pub fn stacking(board: Board, selected: Piece?) -> List<Size> {
-  numbers(board).sorted_by(panel => selected is some(piece) and piece.holds(panel))
+  board.numbers().sorted_by(panel => selected is some(piece) and piece.holds(panel))
 }
-
-fn numbers(board: Board) -> List<Size> { List.filled_by(board.panels.size, i => i) }
 
 fn panel_under(point: Point, board: Board, selected: Piece?) -> Size? {
   dot = Segment { from: point, to: point }
