@@ -88,6 +88,11 @@ pub fn Panel.touches(self, line: Segment) -> Bool {
   line.touches(@edges())
 }
 
+// Whether two panels have any point in common, counting their rims.
+pub fn Panel.overlaps(self, other: Panel) -> Bool {
+  @edges().any(edge => other.touches(edge)) or @touches(other.edge(0))
+}
+
 // Whether a straight cord from this side's socket to `target` leaves the panel at once. Otherwise
 // it runs back over the panel, or along its edge.
 pub fn Panel.faces(self, side: Side, target: Point) -> Bool {
