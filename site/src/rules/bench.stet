@@ -115,6 +115,16 @@ fn comes_near(line: Segment, panel: Panel) -> Bool {
     and winding(from, to, center).abs() <= reach * ((to.x - from.x).abs() + (to.y - from.y).abs())
 }
 
+// Whether the panel, if it stood there, would be close to one of the others that count.
+pub fn Bench.is_crowded(self, panel: Size, pose: Pose, counts: fn(Size) -> Bool) -> Bool {
+  moved = Panel { ..@panels[panel], pose }
+  for other, it in @panels {
+    if other != panel and moved.is_close_to(it) and counts(other) { return true }
+  }
+
+  false
+}
+
 // The pose, turned so that the panel's sockets face the far ends of their cords as well as they
 // can.
 pub fn Bench.aimed(self, panel: Size, pose: Pose) -> Pose {

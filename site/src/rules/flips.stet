@@ -66,6 +66,11 @@ pub fn cures(board: Board) -> List<Group> {
   found
 }
 
+// How many flips would still be needed, on the board that has these cures, after flipping a group.
+pub fn needed_after(cures: [Group], flipping: Group) -> Int {
+  cures.map(cure => (cure ^ flipping).count_ones()).min() else panic("every dealt board has a cure")
+}
+
 // The fewest panels to flip. Of equal sets, it's the first in alphabetical order.
 pub fn needed(board: Board) -> List<Size> {
   // Flipping these would do.
