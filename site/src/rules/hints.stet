@@ -2,15 +2,18 @@
 // never by the clock, so the same layout always gets the same offer.
 import ./bench { Bench }
 import ./board { Board, is_wired_alike }
-import ./clusters
+import ./clusters { Cluster }
 import ./flips
 import ./geometry { Point, distance }
-import ./moves { turn_step }
+import ./moves { Piece, turn_step }
 import ./offer { Offer }
 import ./panel { Panel, Pose, board_size, margin }
 import ./tangles
 
+// How finely the board is searched for a better place.
 const panel_spacing = 100
+const cluster_spacing = 200
+const cluster_turn_step = 45
 
 // `solution` is a clear layout of the same board, which is only a last resort.
 pub fn suggest(board: Board, solution: Board) -> Offer? {
@@ -20,6 +23,7 @@ pub fn suggest(board: Board, solution: Board) -> Offer? {
 
   if tangles.find(board).is_empty() { return none }
   if best_of(panel_changes(board) + turnovers(board), board) is some(offer) { return offer }
+  if best_of(cluster_changes(board), board) is some(offer) { return offer }
   Offer.check(board, solution.poses()) else panic("a clear and roomy layout keeps every rule")
 }
 
@@ -97,6 +101,44 @@ fn places_for(panel: Size, face: Pose, bench: Bench) -> List<Pose> {
   }
 
   places.filter(it => not bench.is_crowded(panel, it, _ => true)).map(it => bench.aimed(panel, it))
+}
+
+// Places for a whole cluster, turned over or not, that each help as much as any before them.
+fn cluster_changes(board: Board) -> List<Board> {
+  var bench = Bench(board), found = List<Board>()
+  var fewest = bench.tangle_count - 1
+  for cluster in clusters.find(board) {
+    for poses in cluster_places(cluster, board) {
+      is_crowded = cluster.members.any(
+        member => bench.is_crowded(member, poses[member], other => not cluster.members.has(other))
+      )
+      if is_crowded { continue }
+      for member in cluster.members { bench.put(member, poses[member]) }
+      if bench.tangle_count > fewest { continue }
+      fewest = bench.tangle_count
+      found.push(arranged(board, poses))
+    }
+
+    for member in cluster.members { bench.put(member, board.panels[member].pose) }
+  }
+
+  found
+}
+
+fn cluster_places(cluster: Cluster, board: Board) -> List<List<Pose>> {
+  piece = Piece.cluster(cluster)
+  var places = List<List<Pose>>()
+  for face in [copy board, arranged(board, moves.poses_after(board, piece, :flip))] {
+    for degrees in 0..360 by cluster_turn_step {
+      turned = arranged(face, moves.poses_after(face, piece, :turn(degrees)))
+      center = piece.center(turned)
+      for spot in grid(cluster_spacing) {
+        places.push(moves.poses_after(turned, piece, :slide(spot.x - center.x, spot.y - center.y)))
+      }
+    }
+  }
+
+  places
 }
 
 fn grid(spacing: Int) -> List<Point> {

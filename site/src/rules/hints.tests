@@ -78,6 +78,15 @@ test "a panel that's only out of place is moved to a better one" {
   expect offer.moved() == [9] and offer.tangles_left == 0
 }
 
+test "a whole cluster is moved to a better place when no change to one panel helps" {
+  puzzle = Shift.dead_of_night.deal()
+  cluster = clusters.find(puzzle.solution)[0]
+  board = after_move(puzzle.solution, :cluster(cluster), :turn(90))
+  expect panel_changes(board).is_empty()
+  expect offer_for(board, puzzle).sentence()
+    == "Move A, B, C and D as outlined, with no flip, to leave 0 tangles."
+}
+
 test "a clear board has no offer" {
   solution = each(Shift.all).deal().solution
   expect suggest(solution, solution) is none and suggest(mirrored(solution), solution) is none
