@@ -1,6 +1,7 @@
 // A board for a hint's search to try poses on. It keeps each panel's edges and each cord's line, so
 // that it can follow the count of tangles without going over the whole board. Nothing here needs to
 // be proved, since `Offer.check` judges what a search comes up with.
+import random { Rng }
 import ./bearing
 import ./board { Board, Cord, Plug }
 import ./geometry { Point, Segment, midpoint, winding }
@@ -123,6 +124,11 @@ pub fn Bench.is_crowded(self, panel: Size, pose: Pose, counts: fn(Size) -> Bool)
   }
 
   false
+}
+
+// The panel at the far end of one of this panel's cords.
+pub fn Bench.neighbor(self, panel: Size, edit rng: Rng) -> Panel {
+  @panels[@leads[panel][rng.below(@leads[panel].size)].far.panel]
 }
 
 // The pose, turned so that the panel's sockets face the far ends of their cords as well as they

@@ -1,5 +1,6 @@
 // Looks for the offer that disturbs the player's layout least. It goes by the layout alone, and
 // never by the clock, so the same layout always gets the same offer.
+import ./annealing
 import ./bench { Bench }
 import ./board { Board, is_wired_alike }
 import ./clusters { Cluster }
@@ -24,7 +25,23 @@ pub fn suggest(board: Board, solution: Board) -> Offer? {
   if tangles.find(board).is_empty() { return none }
   if best_of(panel_changes(board) + turnovers(board), board) is some(offer) { return offer }
   if best_of(cluster_changes(board), board) is some(offer) { return offer }
-  Offer.check(board, solution.poses()) else panic("a clear and roomy layout keeps every rule")
+  several = Offer.check(board, annealing.search(board, solution))
+  trimmed(several else panic("the search keeps every rule"))
+}
+
+// Leaves out of an offer each panel that it can do without, unless another needs its room.
+fn trimmed(take offer: Offer) -> Offer {
+  claim result.before == offer.before
+
+  for panel in offer.moved() {
+    home = offer.before.panels[panel]
+    if offer.slid().any(it => it != panel and offer.after.panels[it].is_close_to(home)) { continue }
+    var poses = offer.after.poses()
+    poses[panel] = home.pose
+    if Offer.check(offer.before, poses) is some(smaller) { return trimmed(smaller) }
+  }
+
+  offer
 }
 
 // The layout with the fewest tangles, of those that may be offered.

@@ -57,6 +57,8 @@ pub fn Offer.moved(self) -> List<Size> {
   @before.numbers().filter(i => @after.panels[i].pose != @before.panels[i].pose)
 }
 
+pub fn Offer.slid(self) -> List<Size> { @moved().filter(panel => is_slid(panel, @before, @after)) }
+
 pub fn Offer.flipped(self) -> List<Size> {
   claim every i, panel in @before.panels {
     result.has(i) == (@after.panels[i].pose.is_flipped != panel.pose.is_flipped)
@@ -68,7 +70,7 @@ pub fn Offer.flipped(self) -> List<Size> {
 
 pub fn Offer.sentence(self) -> Text {
   (moved, flipped) = (@moved(), @flipped())
-  verb = if moved.any(panel => is_slid(panel, @before, @after)) { "Move" } else { "Turn" }
+  verb = if @slid().is_empty() { "Turn" } else { "Move" }
   flipping = if flipped.is_empty() {
     "with no flip"
   } else {
