@@ -30,7 +30,7 @@ test "no move, win or undo shifts the board or takes the focus, in any layout" {
   tab.resize(width, height)
   tab.focus("Flip")
   place = tab.bounding_box(css(board))
-  for key in ["h", "h", "h", "h", "f", "ctrl+z", "e", "left", "ctrl+z", "ctrl+z"] {
+  for key in List.filled(6, "h") + ["f", "ctrl+z", "e", "left", "ctrl+z", "ctrl+z"] {
     tab.press(key)
     expect tab.bounding_box(css(board)) == place and tab.is_focused("Flip")
   }
@@ -53,7 +53,7 @@ test "every cord is drawn in the same two sockets after every kind of change" {
   tab.set_reduced_motion(true)
   tab.click("2 am")
   focus_panel(tab, "A")
-  for key in ["f", "e", "left", "c", "g", "q", "h", "ctrl+z", "ctrl+shift+z"] {
+  for key in ["f", "e", "left", "c", "g", "q", "h", "h", "ctrl+z", "ctrl+shift+z"] {
     tab.press(key)
     expect wiring(tab) == dealt
   }

@@ -120,8 +120,13 @@ pub fn tangle_count(tab: BrowserTab) -> Int {
   tab.texts(css("#tangle-count strong"))[0].to_int() else panic("the count isn't a number")
 }
 
+pub fn follow_hint(tab: BrowserTab) {
+  tab.click("Hint")
+  tab.click("Take hint")
+}
+
 pub fn win_by_hints(tab: BrowserTab) {
-  while tab.is_enabled("Hint") { tab.click("Hint") }
+  while tab.is_enabled("Hint") { follow_hint(tab) }
   wait(1s)
 }
 

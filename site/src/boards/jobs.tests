@@ -23,7 +23,7 @@ fn describe(board: Board) -> Text {
 }
 
 // This also covers the panels' shapes, the start that a best score was set from, and the layout
-// that hints lead to.
+// that a hint falls back on.
 fn fingerprint(jobs: [Job]) -> Text {
   puzzles = jobs.map(job => job.deal())
   text = puzzles.map(it => "{describe(it.start)}\n{describe(it.solution)}").join("\n")

@@ -4,9 +4,10 @@ import extra/undo { History }
 import ../boards/puzzle { Puzzle }
 import ./bearing { Bearing }
 import ./board { Board, is_wired_alike }
+import ./hints
 import ./moves { Move, Piece }
-import ./panel { Panel, Pose }
-import ./parking
+import ./offer { Offer }
+import ./panel { Pose }
 import ./tangles
 
 const undo_limit = 1000
@@ -36,6 +37,8 @@ pub type Game {
   pub readonly move_count: Size = 0,
   // Undo doesn't take a hint off the count, since the player has seen it.
   pub readonly hint_count: Size = 0,
+  // The hint that's being shown, and hasn't been taken yet.
+  pub readonly offer: Offer? = none,
   history: History<Snapshot> = History<Snapshot>.new(max_steps: undo_limit),
   run: Run? = none,
 }
@@ -43,7 +46,9 @@ pub type Game {
   claim is_wired_alike(@board, @puzzle.start)
   claim every method { @puzzle == old @puzzle }
   // Nothing hides a hint, so a game that had one can't set a best score.
-  claim every method except [hint] { @hint_count == old @hint_count }
+  claim every method except [show_hint] { @hint_count == old @hint_count }
+  // An offer has been counted, and never outlasts the layout that it was made for.
+  claim if @offer is some(offer) { @hint_count > 0 and offer.before == @board }
   claim @history.max_steps == undo_limit
   claim if @run is not none { @history.can_undo() and not @history.can_redo() }
   claim if @run is some(:turns(piece, from, degrees)) {
@@ -128,10 +133,10 @@ pub fn Game.nudge(edit self, piece: Piece, move: Move) {
 
   if move is :turn(step) and @run is some(:turns(turned, from, so_far)) and turned == piece {
     degrees = bearing.wrap(so_far + bearing.wrap(step))
-    @board.arrange(moves.poses_after(from, piece, :turn(degrees)))
+    lay_out(moves.poses_after(from, piece, :turn(degrees)), edit @board, edit @offer)
     @run = Run.turns(piece, from, degrees)
   } else if move is :slide(_, _) and @run == Run.slides(piece) {
-    @board.arrange(moves.poses_after(@board, piece, move))
+    lay_out(moves.poses_after(@board, piece, move), edit @board, edit @offer)
   } else {
     run = Run.begin(@board, piece, move)
     if @advance(moves.poses_after(@board, piece, move)) { @run = run }
@@ -171,72 +176,64 @@ fn turns_add_up(began: Game, piece: Piece, steps: [Int]) -> Game {
 fn Game.advance(edit self, poses: [Pose]) -> Bool {
   if poses == @board.poses() { return false }
   @history.record(@snapshot())
-  @board.arrange(poses)
+  lay_out(poses, edit @board, edit @offer)
   @move_count += 1
   @run = none
   true
 }
 
-// Puts one panel back as it was in the puzzle's own clear layout, and says which. Of the panels
-// that are out of place, it takes the one that leaves the fewest tangles.
-pub fn Game.hint(edit self) -> Size? {
-  claim (result is none) == tangles.is_clear(old @board)
-  claim @hint_count == old @hint_count + Int(result is not none)
-  claim if result is some(panel) {
-    panel < @board.panels.size
-      and @board.panels[panel].pose == @puzzle.solution.panels[panel].pose
-      and @board.panels[panel].pose != (old @board).panels[panel].pose
-  } else {
-    @board == old @board
-  }
-
-  claim if result is some(panel) { spares_the_rest(@board, old @board, panel) }
-  claim if result is not none { is_step_from(self, old self) }
-
-  if @is_won() { return none }
-  strays = List
-    .filled_by(@board.panels.size, i => i)
-    .filter(i => @board.panels[i].pose != @puzzle.solution.panels[i].pose)
-  chosen = try strays.min_by(i => tangles.find(@with_panel_restored(i)).size)
-  _ = @advance(@with_panel_restored(chosen).poses())
-  @hint_count += 1
-  chosen
-}
-
-// The rest of the player's layout stays as it was, except that a panel in the way may be slid.
-spec fn spares_the_rest(after: Board, before: Board, restored: Size) -> Bool {
-  every i, panel in before.panels {
-    i == restored or is_spared(after.panels[i].pose, panel, after.panels[restored])
-  }
-}
-
-spec fn is_spared(pose: Pose, panel: Panel, restored: Panel) -> Bool {
-  pose == panel.pose
-    or (panel.is_close_to(restored) and pose == Pose { ..panel.pose, x: pose.x, y: pose.y })
-}
-
-// Each panel that's in the way is slid aside, so that none is buried.
-fn Game.with_panel_restored(self, panel: Size) -> Board {
-  proved require panel < @board.panels.size
-  claim is_wired_alike(result, @board) and result.panels[panel] == @puzzle.solution.panels[panel]
-  claim spares_the_rest(result, @board, panel)
-
-  home = @puzzle.solution.panels[panel]
-  vacated = @board.panels[panel].pose.center()
-  var board = copy @board, poses = @board.poses()
-  poses[panel] = home.pose
+// Any change to the layout withdraws the offer.
+fn lay_out(poses: [Pose], edit board: Board, edit offer: Offer?) {
+  if poses == board.poses() { return }
   board.arrange(poses)
-  for i, other in @board.panels {
-    invariant is_wired_alike(board, @board) and board.poses() == poses
-    invariant poses[panel] == home.pose and spares_the_rest(board, @board, panel)
+  offer = none
+}
 
-    if i == panel or not other.is_close_to(home) { continue }
-    spot = parking.find_spot(board, i, preferred: vacated)
-    poses[i] = other.pose.moved_to(spot.x, spot.y)
-    board.arrange(poses)
+// This moves nothing. The hint counts from now on, whether or not it's taken.
+pub fn Game.show_hint(edit self) {
+  claim (@offer is none) == tangles.is_clear(@board)
+  claim @hint_count == old @hint_count + Int(old @offer is none and @offer is not none)
+  claim identical(self, Game { ..old self, offer: @offer, hint_count: @hint_count })
+
+  if @offer is not none { return }
+  @offer = hints.suggest(@board, @puzzle.solution)
+  if @offer is not none { @hint_count += 1 }
+}
+
+// Plays just what was shown, as one move.
+pub fn Game.take_hint(edit self) {
+  claim if old @offer is some(offer) {
+    @board == offer.after
+      and tangles.find(@board).size == offer.tangles_left
+      and offer.tangles_left < tangles.find(old @board).size
+      and @move_count == old @move_count + 1
+      and is_step_from(self, old self)
+  } else {
+    identical(self, old self)
   }
 
-  board
+  claim @offer is none
+
+  offer = @offer else return
+  _ = @advance(offer.after.poses())
+}
+
+pub fn Game.withdraw_offer(edit self) { @offer = none }
+
+// Nothing calls this. It's here for its claim, that a hint for each tangle is always enough to win.
+fn hints_lead_to_a_win(began: Game) -> Game {
+  claim tangles.is_clear(result.board)
+
+  var game = copy began
+  most = tangles.find(began.board).size
+  for taken in 0..most {
+    invariant tangles.find(game.board).size <= most - taken
+
+    game.show_hint()
+    game.take_hint()
+  }
+
+  game
 }
 
 pub fn Game.can_undo(self) -> Bool { @history.can_undo() }
@@ -274,7 +271,7 @@ fn Game.snapshot(self) -> Snapshot {
 fn Game.restore(edit self, snapshot: Snapshot) {
   proved require @run is none
 
-  @board.arrange(snapshot.poses)
+  lay_out(snapshot.poses, edit @board, edit @offer)
   @move_count = snapshot.move_count
 }
 

@@ -4,6 +4,7 @@ import ../boards/shifts { Shift }
 import ../boards/sketch { Plan }
 import ./clusters
 import ./geometry { distance }
+import ./panel { Panel }
 
 fn new_game(seed: Int) -> Game {
   Game(puzzle.deal(Plan { panels: 6, cords: 9 }, :shuffling, seed))
@@ -87,65 +88,50 @@ test "a clear layout wins even if it's the mirror image of the puzzle's own" {
   expect game.is_won() and game.board != game.puzzle.solution
 }
 
-test "whatever has been played, one hint for each panel is enough to win" (
+// Returns false if there was no hint to take.
+fn follow_hint(edit game: Game) -> Bool {
+  game.show_hint()
+  is_offered = game.offer is not none
+  game.take_hint()
+  is_offered
+}
+
+test "whatever has been played, one hint for each tangle is enough to win" (
   seed: u8,
   played: List<(u8, Move)>,
 ) {
   var game = new_game(seed)
   for (panel, move) in played { game.play(:panel(panel % 6), move) }
-  for _ in 0..6 { _ = game.hint() }
-  expect game.is_won() and game.hint() is none
+  var won = hints_lead_to_a_win(game)
+  expect won.is_won() and not follow_hint(edit won)
 }
 
-test "a hint that's undone still counts" {
+test "a hint counts once it's shown, and still counts once when it's taken and undone" {
   var game = new_game(1)
-  _ = game.hint()
+  for _ in 0..2 { game.show_hint() }
+  shown = copy game.offer else panic("there's no offer")
+  expect game.board == game.puzzle.start and (game.move_count, game.hint_count) == (0, 1)
+  game.take_hint()
+  expect game.board == shown.after and (game.move_count, game.hint_count) == (1, 1)
   game.undo()
-  expect game.board == game.puzzle.start and game.hint_count == 1
-}
-
-test "hints on a shuffled board never put one panel on top of another" (seed: u8) {
-  var game = new_game(seed)
-  while game.hint() is not none {
-    centers = game.board.poses().map(pose => pose.center())
-    expect Set.of(centers).size == centers.size
-  }
+  expect game.board == game.puzzle.start and (game.move_count, game.hint_count) == (0, 1)
+  expect game.offer is none
 }
 
 test "a hint hides no panel after the player has moved one near the place that it needs" {
   var game = Game(Shift.midnight.deal())
   game.play(:panel(0), :slide(-600, -300))
-  _ = game.hint()
+  expect follow_hint(edit game)
   expect Set.of(game.board.poses().map(pose => pose.center())).size == 6
 }
 
-test "in any layout, a hint's panel stands apart, and none that it moves aside lands on another" {
+test "hints on a shuffled board never put one panel on top of another" (seed: u8) {
   set_time_limit(120s)
-  puzzle = each(Shift.ten_oclock, Shift.midnight, Shift.first_light).deal()
-  var rng = random.new(1), moved_aside = 0
-  for _ in 0..20 {
-    // The panels may be heaped together, or spread over the whole board.
-    spread = rng.between(1, 800)
-    poses = puzzle.start.poses().map(
-      it => it.moved_to(1000 + rng.between(-spread, spread), 1000 + rng.between(-spread, spread))
-    )
-    var game = Game.resume(puzzle, Standing { poses, move_count: 0, hint_count: 0 })
-    var before = game.board.poses()
-    while game.hint() is some(restored) {
-      panels = game.board.panels
-      for i, panel in panels {
-        if i == restored { continue }
-        expect not panel.is_close_to(panels[restored])
-        if panel.pose == before[i] { continue }
-        moved_aside += 1
-        expect panels.count(other => overlap(panel, other)) == 1
-      }
-
-      before = game.board.poses()
-    }
+  var game = new_game(seed)
+  while follow_hint(edit game) {
+    panels = game.board.panels
+    expect panels.all(panel => panels.count(other => overlap(panel, other)) == 1)
   }
-
-  expect moved_aside >= 5
 }
 
 fn overlap(a: Panel, b: Panel) -> Bool {
@@ -155,7 +141,7 @@ fn overlap(a: Panel, b: Panel) -> Bool {
 // There are few of these, so that nudges often come in runs, and some moves change nothing.
 type Target = lone_panel | member | whole_cluster
 type Push = left | far_left | round | nowhere | over
-type Step = play(Target, Push) | nudge(Target, Push) | hint | undo | redo | reload
+type Step = play(Target, Push) | nudge(Target, Push) | show_hint | take_hint | undo | redo | reload
 
 table move_of(push: Push) -> Move {
   :left     => :slide(-25, 0)
@@ -187,9 +173,9 @@ fn Diary.write(edit self, poses: [Pose]) -> Bool {
 test "however far it's taken, the history agrees with a plain list of layouts" (steps: List<Step>) {
   var game = Game(Shift.small_hours.deal())
   var diary = Diary { layouts: [game.board.poses()] }, run: (Target, Bool)? = none
-  var run_degrees = 0
+  var run_degrees = 0, offered: List<Pose>? = none
   for step in steps + List.filled(4, Step.undo) + List.filled(5, Step.redo) {
-    place = diary.place
+    (place, before) = (diary.place, game.board.poses())
     match step {
       :play(target, push) => {
         piece = piece_of(target, game.board)
@@ -217,9 +203,17 @@ test "however far it's taken, the history agrees with a plain list of layouts" (
 
         game.nudge(piece, move_of(push))
       }
-      :hint => if game.hint() is not none {
-        expect diary.write(game.board.poses())
-        run = none
+      :show_hint => {
+        game.show_hint()
+        offered = game.offer?.after.poses()
+      }
+      :take_hint => {
+        if offered is some(poses) {
+          expect diary.write(poses)
+          run = none
+        }
+
+        game.take_hint()
       }
       :undo => {
         game.undo()
@@ -241,7 +235,9 @@ test "however far it's taken, the history agrees with a plain list of layouts" (
     }
 
     if step is :undo | :redo and diary.place != place { run = none }
+    if step is :reload or diary.layouts[diary.place] != before { offered = none }
     expect game.board.poses() == diary.layouts[diary.place]
+    expect game.offer?.after.poses() == offered
     expect game.move_count == diary.earlier_moves + diary.place
     expect game.can_undo() == (diary.place > 0)
     expect game.can_redo() == (diary.place < diary.layouts.size - 1)

@@ -1,7 +1,7 @@
 import test_tabs { BrowserTab, css, open_tab, wait }
 import ../inspector {
-  center, corners, effort, expect_honest_figures, focus_panel, has_turned, heading, pull,
-  shows_back, tangle_count, outlines,
+  center, corners, effort, expect_honest_figures, focus_panel, follow_hint, has_turned, heading,
+  pull, shows_back, tangle_count, outlines,
 }
 
 with test_tabs
@@ -68,7 +68,7 @@ test "hints clear the board, and a call can be read only once its cord is clear"
   tab = open_tab("/")
   expect not tab.has_text(css(".calls"), "kidnapped")
   while tab.is_enabled("Hint") {
-    tab.click("Hint")
+    follow_hint(tab)
     wait(1s)
     expect_honest_figures(tab)
   }

@@ -206,8 +206,11 @@ pub fn undo() { change_smoothly(it => it.undo()) }
 
 pub fn redo() { change_smoothly(it => it.redo()) }
 
+// The first press shows an offer, and the second takes it.
 pub fn hint() {
-  var restored: Size? = none
-  change_smoothly(it => restored = it.hint())
-  if restored is some(panel) { select(:panel(panel)) }
+  if @game.offer is none {
+    change(it => it.show_hint())
+  } else {
+    change_smoothly(it => it.take_hint())
+  }
 }

@@ -18,7 +18,7 @@ test "each board is as it was left, after a visit to another one and after a rel
   choice = each("11 pm", "Extra")
   tab.click(choice)
   focus_panel(tab, "B")
-  for key in ["f", "e", "left", "h"] { tab.press(key) }
+  for key in ["f", "e", "left", "h", "h"] { tab.press(key) }
   wait(1s)
   left = corners(tab, "B")
   tab.click("10 pm")
@@ -50,8 +50,7 @@ test "two tabs on different shifts keep each other's work" {
   (first, second) = (open_tab("/"), open_tab("/"))
   second.click("11 pm")
   while first.is_enabled("Hint") or second.is_enabled("Hint") {
-    first.press("h")
-    second.press("h")
+    for tab in [first, second, first, second] { tab.press("h") }
   }
 
   expect first.is_visible("A missing marrow") and second.is_visible("Closing time")
@@ -70,8 +69,7 @@ test "a tab that was left on an old overtime board doesn't throw away the new on
   left_open.click("Extra")
   other = open_quiet_tab()
   other.click("Frantic")
-  other.press("h")
-  left_open.press("h")
+  for tab in [other, other, left_open, left_open] { tab.press("h") }
   later = open_tab("/")
   expect later.is_visible("Frantic overtime") and effort(later) == "2 moves, 2 hints"
 }
@@ -129,7 +127,7 @@ test "another tab costs this one its undo history only by moving on the same boa
   other.press("h")
   other.click("10 pm")
   expect tab.is_enabled("Undo")
-  other.press("h")
+  for _ in 0..2 { other.press("h") }
   expect tab.is_disabled("Undo") and effort(tab) == "2 moves, 1 hint"
 }
 

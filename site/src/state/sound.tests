@@ -9,10 +9,10 @@ Ear is Speaker {
 
 with test_tabs, Speaker = Ear {}
 
-test "each hint knocks, the last one rings the telephone, and Sound turns it all off" {
+test "each hint that's taken knocks, the last one rings the telephone, and Sound turns it all off" {
   tab = open_tab("/")
   win_by_hints(tab)
-  expect Speaker.heard.count(it => it is :knock) == 4 and Speaker.heard.last() == Sound.ring
+  expect Speaker.heard.count(it => it is :knock) == 3 and Speaker.heard.last() == Sound.ring
   so_far = Speaker.heard.size
   tab.click("Sound")
   tab.click("Undo")

@@ -1,7 +1,7 @@
 import test_tabs { BrowserTab, css, open_tab, wait }
 import ../inspector {
-  center, corners, effort, expect_honest_figures, focus_panel, has_turned, heading, is_close, pull,
-  shows_back, tangle_count, win_by_hints,
+  center, corners, effort, expect_honest_figures, focus_panel, follow_hint, has_turned, heading,
+  is_close, pull, shows_back, tangle_count, win_by_hints,
 }
 
 with test_tabs
@@ -76,7 +76,7 @@ test "starting over asks first, and then forgets the moves and the hints" {
   tab = open_tab("/")
   start = corners(tab, "A")
   expect tab.is_disabled("Start over")
-  tab.click("Hint")
+  follow_hint(tab)
   focus_panel(tab, "A")
   tab.press("f")
   tab.click("Start over")
@@ -149,7 +149,7 @@ test "on a phone, a win leaves the cleared board and its plaque in sight" {
 test "one press of Enter too many doesn't leave a shift that has just been won" {
   tab = open_tab("/")
   tab.focus("Hint")
-  for _ in 0..5 { tab.press("enter") }
+  for _ in 0..7 { tab.press("enter") }
   expect tab.texts(css(".briefing h2")) == ["A missing marrow"] and tangle_count(tab) == 0
 }
 

@@ -19,7 +19,7 @@ pub view ToolsView() {
     <div role="group" aria-label="Second thoughts">
       <Tool command={:undo} icon={icons.undo_2}/>
       <Tool command={:redo} icon={icons.redo_2}/>
-      <Tool command={:hint} icon={icons.lightbulb}>"Hint"</Tool>
+      <Tool command={:hint} icon={icons.lightbulb}>{label(:hint)}</Tool>
     </div>
   </div>
 }
@@ -27,7 +27,7 @@ pub view ToolsView() {
 view Tool(command: Command, icon: Drawing, children: view()) {
   <button
     class="tool-{command.name}"
-    aria-label={command.label}
+    aria-label={label(command)}
     data-tip={tip(command)}
     data-tip-keys={if command.keys.size == 1 { some(command.keys.upper_ascii()) } else { none }}
     disabled={not commands.is_available(command)}
@@ -38,11 +38,17 @@ view Tool(command: Command, icon: Drawing, children: view()) {
   </button>
 }
 
+fn label(command: Command) -> Text {
+  if command is :hint and play.game.offer is not none { "Take hint" } else { command.label }
+}
+
 fn tip(command: Command) -> Text {
   match command {
     :flip => "Reverse the order of its sockets"
     :turn_over => "Swap the two cords that it hangs by"
-    :hint => "Put one panel back where it lay before the knots"
+    :hint if play.game.offer is none =>
+      "Show a move that leaves fewer tangles, and the flips needed"
+    :hint => "Play the move that's outlined"
     else => command.label
   }
 }
