@@ -32,8 +32,9 @@ h2 { font-family: var(--font-heading) }
 .extras { margin-top: auto }
 .stage { display: flex; flex-direction: column; gap: 0.75rem }
 
-/* The list of calls scrolls, and never makes the page taller than the board does. */
-.listening { display: grid; grid-template-rows: minmax(0, 1fr); contain: size }
+/* The list of calls scrolls, and gives up room to a hint, so neither makes the page any taller. */
+.aside { display: flex; flex-direction: column; gap: 0.75rem }
+.listening { display: grid; flex: 1; grid-template-rows: minmax(0, 1fr); contain: size }
 
 .masthead h1 { color: var(--brass); font-size: 1.5rem; font-weight: 400; line-height: 1.05 }
 .masthead h1 span { display: block; font-size: 3rem; font-style: italic; font-weight: 700 }
@@ -41,7 +42,7 @@ h2 { font-family: var(--font-heading) }
 
 @media (max-width: 1020px) {
   .exchange { grid-template-columns: minmax(0, 42rem); align-content: start; gap: 0.75rem; padding: 0.75rem 0.5rem }
-  .desk { display: contents }
+  .desk, .aside { display: contents }
   .masthead h1, .masthead h1 span { display: inline; font-size: 1.4rem }
   .masthead { grid-area: 1 / 1; align-self: center }
   .masthead p { display: none }
@@ -55,12 +56,12 @@ h2 { font-family: var(--font-heading) }
   .exchange {
     --board: max(18rem, min(100dvh - 5.25rem, 100vw - 20rem));
     grid-template-columns: 17rem var(--board);
+    grid-template-rows: repeat(5, auto) 1fr;
     column-gap: 1.25rem;
   }
 
-  .desk { display: flex; gap: 0.75rem }
+  .stage { grid-area: 1 / 2 / span 6 }
   .masthead { align-self: start }
-  .guidance { order: 0 }
-  .extras { margin-top: 0 }
-  .listening { grid-column: 1 / -1 }
+  .extras { order: 1; grid-area: auto; place-self: start; margin-top: 0 }
+  .listening { grid-area: 7 / 1 / auto / -1 }
 }

@@ -6,6 +6,7 @@ import ./views/board_view { BoardView }
 import ./views/briefing_view { BriefingView, ShiftPicker }
 import ./views/calls_view { CallsView, Earpiece }
 import ./views/help_view { DeskButtons }
+import ./views/hint_view { HintView }
 import ./views/meter_view { MeterView }
 import ./views/tools_view { PanelPicker, ToolsView }
 
@@ -28,7 +29,10 @@ view Page() {
       <PanelPicker/>
       <ToolsView/>
     </div>
-    <div class="listening"><CallsView/></div>
+    <div class="aside">
+      <HintView/>
+      <div class="listening"><CallsView/></div>
+    </div>
     <dialog.ConfirmDialog/>
     <tooltips.Tooltips/>
   </main>

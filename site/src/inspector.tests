@@ -20,6 +20,17 @@ pub fn outlines(tab: BrowserTab) -> List<List<Xy>> {
   tab.texts(css(".panel .letter")).sorted().map(letter => corners(tab, letter))
 }
 
+// Where the offer's outlines say that every panel would be, from A on.
+pub fn offered_outlines(tab: BrowserTab) -> List<List<Xy>> {
+  offered = tab.texts(css(".offer text"))
+  tab.texts(css(".panel .letter")).sorted().map(letter => {
+    if not offered.has(letter) { return corners(tab, letter) }
+    read_points(tab, "[data-outline={letter}] polygon")
+  })
+}
+
+pub fn offer(tab: BrowserTab) -> Text { tab.texts(css("#offer")).join("") }
+
 pub fn center(tab: BrowserTab, letter: Str) -> Xy {
   label = css("[data-panel={letter}] .letter")
   number =

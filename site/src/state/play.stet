@@ -164,6 +164,7 @@ pub fn press(pointer: Pointer) {
 
 pub fn drag_to(pointer: Pointer) {
   if edit @drag is some(drag) and drag.start.id == pointer.id { drag.follow(pointer) }
+  if @is_dragging and @game.offer is not none { @game.withdraw_offer() }
 }
 
 pub fn release(pointer: Pointer) {

@@ -9,6 +9,7 @@ import ../state/listening
 import ../state/play
 import ./cord_view { CordView, CrossingMark, OverrunMark }
 import ./handles_view { HaloView, RingView }
+import ./hint_view { OfferMarks }
 import ./panel_view { PanelView }
 
 pub view BoardView() {
@@ -51,6 +52,7 @@ pub view BoardView() {
       for tangle in play.found key "{tangle}" {
         if tangle is :crossing(_, _) { <CrossingMark at={scene.site_of(tangle, play.shown).0}/> }
       }
+      if play.game.offer is some(offer) { <OfferMarks offer={offer}/> }
       if play.selected is some(piece) { <RingView piece={piece}/> }
     </svg>
     if play.is_won { <p class="plaque" role="status">"All lines clear"</p> }

@@ -21,6 +21,9 @@
   color: #2a1c08;
 }
 
+.tools button.offering { border-color: #fff; color: #fff; white-space: nowrap }
+.offering :global(svg) { display: none }
+
 .tools button:enabled:hover { filter: brightness(1.12) }
 .tools button:enabled:active { box-shadow: none; translate: 0 2px }
 .tools button:disabled { opacity: 0.45 }
@@ -32,9 +35,9 @@
 @container (width < 36rem) {
   .tools div { flex: auto; gap: 0.25rem }
   .tools button { flex: auto; min-width: 0; gap: 0.25rem; padding: 0 0.3rem; font-size: 0.8rem }
-  .long, .tool-hint span { display: none }
+  .long, .tool-hint:not(.offering) span { display: none }
 }
 
 @container (width < 21rem) {
-  .tools span { display: none }
+  .tools button:not(.offering) span { display: none }
 }

@@ -27,6 +27,7 @@ pub view ToolsView() {
 view Tool(command: Command, icon: Drawing, children: view()) {
   <button
     class="tool-{command.name}"
+    class.offering={is_offering(command)}
     aria-label={label(command)}
     data-tip={tip(command)}
     data-tip-keys={if command.keys.size == 1 { some(command.keys.upper_ascii()) } else { none }}
@@ -38,17 +39,18 @@ view Tool(command: Command, icon: Drawing, children: view()) {
   </button>
 }
 
+fn is_offering(command: Command) -> Bool { command is :hint and play.game.offer is not none }
+
 fn label(command: Command) -> Text {
-  if command is :hint and play.game.offer is not none { "Take hint" } else { command.label }
+  if is_offering(command) { "Take hint" } else { command.label }
 }
 
 fn tip(command: Command) -> Text {
   match command {
     :flip => "Reverse the order of its sockets"
     :turn_over => "Swap the two cords that it hangs by"
-    :hint if play.game.offer is none =>
-      "Show a move that leaves fewer tangles, and the flips needed"
-    :hint => "Play the move that's outlined"
+    :hint if is_offering(command) => "Play the move that's outlined"
+    :hint => "Show a move that leaves fewer tangles, and the flips needed"
     else => command.label
   }
 }
