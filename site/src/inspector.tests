@@ -3,7 +3,7 @@ import test_tabs { BrowserTab, css, wait }
 
 pub type Xy = (F64, F64)
 
-fn read_points(tab: BrowserTab, selector: Str) -> List<Xy> {
+pub fn read_points(tab: BrowserTab, selector: Str) -> List<Xy> {
   text = tab.attribute(css(selector), "points") else panic("{selector} has no points")
   text.split(' ').list().map(pair => {
     (x, some(y)) = pair.cut(',') else panic("bad points")
@@ -30,6 +30,8 @@ pub fn offered_outlines(tab: BrowserTab) -> List<List<Xy>> {
 }
 
 pub fn offer(tab: BrowserTab) -> Text { tab.texts(css("#offer")).join("") }
+
+pub fn advice(tab: BrowserTab) -> Text { tab.texts(css("#advice")).join("") }
 
 pub fn center(tab: BrowserTab, letter: Str) -> Xy {
   label = css("[data-panel={letter}] .letter")

@@ -1,6 +1,7 @@
 // How many panels must be flipped before the cords could lie clear, supposing that they could bend.
 // That depends only on the order of the cords round each panel, which no slide or turn changes.
 import ./board { Board, Plug }
+import ./names
 
 // A set of panels, with a bit for each.
 pub type Group = u32
@@ -85,4 +86,10 @@ pub fn needed(board: Board) -> List<Size> {
 
   best = cures(board).min_by(group => (members(group, board).size, members(group, board)))
   members(best else panic("every dealt board has a clear layout"), board)
+}
+
+pub fn advice(panels: [Size]) -> Text {
+  if panels.is_empty() { return "The order of the sockets forces no flip." }
+  (count, example) = (panels.size.with_noun("panel", "panels"), names.panel_list(panels))
+  "Sliding and turning can't clear this board. Flip at least {count}, such as {example}."
 }

@@ -15,7 +15,7 @@ pub table Command | label: Str                 | keys: Str {
   slide_right     | "Slide right"              | "right"
   slide_up        | "Slide up"                 | "up"
   slide_down      | "Slide down"               | "down"
-  let_go          | "Let go"                   | "escape"
+  let_go          | "Let go, or close the hint" | "escape"
   undo            | "Undo"                     | "mod+z"
   redo            | "Redo"                     | "mod+shift+z"
   hint            | "Hint"                     | "h"
@@ -31,6 +31,7 @@ pub fn is_available(command: Command) -> Bool {
     :undo => play.game.can_undo() and not play.is_dragging
     :redo => play.game.can_redo() and not play.is_dragging
     :hint => not play.found.is_empty() and not play.is_dragging
+    :let_go => play.selected is not none or play.advice is not none
     else => play.selected is not none
   }
 }

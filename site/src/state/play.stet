@@ -3,6 +3,7 @@ import storage
 import ../boards/jobs { Job, Traffic }
 import ../rules/chatter
 import ../rules/clusters
+import ../rules/flips
 import ../rules/game { Game }
 import ../rules/geometry { Point }
 import ../rules/gesture { Drag, Grip, Pointer, Tap }
@@ -23,6 +24,10 @@ pub var game = resume(@job, @saved.value)
 // A newcomer finds a panel already picked, so that its ring and the buttons are there to be seen.
 pub var selected: Piece? = if @saved.found is none { Piece.panel(1) } else { none }
 pub var drag: Drag? = none
+
+// The advice on flips opens with an offer, and outlasts it.
+var is_advising = false
+pub live advice: List<Size>? = if @is_advising { flips.needed(@game.board) } else { none }
 
 // The next press takes this, so a drag or an interrupted touch parts the taps on either side of it.
 var unpaired_tap: Tap? = none
@@ -87,6 +92,7 @@ fn change_smoothly(make_change: fn(edit Game)) {
 fn settle() {
   save()
   if @is_dragging { return }
+  if @is_won { @is_advising = false }
   listening.notice(@announced, @found)
   @announced = @found
 }
@@ -111,7 +117,7 @@ fn load(job: Job) {
   listening.forget()
   if job != @job { @selected = none }
   (@job, @game, @drag, @unpaired_tap) = (job, resume(job, @logbook), none, none)
-  @announced = @found
+  (@announced, @is_advising) = (@found, false)
 }
 
 // Takes in what another tab has done to this board, or the overtime board that it dealt in its
@@ -141,7 +147,7 @@ pub fn open_overtime() {
 pub fn deal_overtime(traffic: Traffic) { open(:overtime(traffic, u32.wrap(Random.below(1 << 32)))) }
 
 pub fn restart() {
-  (@selected, @drag, @unpaired_tap) = (none, none, none)
+  (@selected, @drag, @unpaired_tap, @is_advising) = (none, none, none, false)
   change_smoothly(it => it = Game(it.puzzle))
 }
 
@@ -189,10 +195,16 @@ pub fn cancel_drag(pointer_id: Int) {
   if @drag?.start.id == pointer_id { let_go() }
 }
 
-// Gives up the drag, which may uncover a win, or if there's no drag, the selection.
+// Gives up the drag, which may uncover a win, or else the hint, or else the selection.
 pub fn let_go() {
   if @is_dragging { glide.start(@outlines) }
-  if @drag.take() is none { @selected = none } else { settle() }
+  if @drag.take() is not none {
+    settle()
+  } else if @is_advising {
+    close_hint()
+  } else {
+    @selected = none
+  }
 }
 
 pub fn flip(piece: Piece) { change_smoothly(it => it.play(piece, :flip)) }
@@ -210,8 +222,14 @@ pub fn redo() { change_smoothly(it => it.redo()) }
 // The first press shows an offer, and the second takes it.
 pub fn hint() {
   if @game.offer is none {
+    @is_advising = true
     change(it => it.show_hint())
   } else {
     change_smoothly(it => it.take_hint())
   }
+}
+
+pub fn close_hint() {
+  @game.withdraw_offer()
+  @is_advising = false
 }

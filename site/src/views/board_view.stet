@@ -9,7 +9,7 @@ import ../state/listening
 import ../state/play
 import ./cord_view { CordView, CrossingMark, OverrunMark }
 import ./handles_view { HaloView, RingView }
-import ./hint_view { OfferMarks }
+import ./hint_view { FlipMark, OfferMarks }
 import ./panel_view { PanelView }
 
 pub view BoardView() {
@@ -53,6 +53,7 @@ pub view BoardView() {
         if tangle is :crossing(_, _) { <CrossingMark at={scene.site_of(tangle, play.shown).0}/> }
       }
       if play.game.offer is some(offer) { <OfferMarks offer={offer}/> }
+      for panel in play.advice else [] { <FlipMark panel={panel} outline={play.outlines[panel]}/> }
       if play.selected is some(piece) { <RingView piece={piece}/> }
     </svg>
     if play.is_won { <p class="plaque" role="status">"All lines clear"</p> }

@@ -1,16 +1,26 @@
 // A hint, in words and on the board.
+import icons { Icon }
+import ../rules/flips
 import ../rules/names
 import ../rules/offer { Offer }
-import ../rules/scene { points }
+import ../rules/scene { Outline, points }
 import ../state/play
 
 // The status is on the page even while it's empty, so that a screen reader hears what appears in
 // it.
 pub view HintView() {
-  <div class="hint" class.open={play.game.offer is not none}>
+  <div class="hint" class.open={play.advice is not none}>
     <div role="status" aria-label="Offer and advice">
       if play.game.offer is some(offer) { <p id="offer">{offer.sentence()}</p> }
+      if play.advice is some(panels) {
+        <p id="advice" class.marking={not panels.is_empty()}>{flips.advice(panels)}</p>
+      }
     </div>
+    if play.advice is not none {
+      <button class="ghost icon" aria-label="Close hint" on.click={play.close_hint()}>
+        <Icon name={icons.x}/>
+      </button>
+    }
   </div>
 }
 
@@ -34,5 +44,18 @@ pub view OfferMarks(offer: Offer) {
         <text x={outline.center.x} y={outline.center.y}>{names.panel_letter(panel)}</text>
       </g>
     }
+  </g>
+}
+
+// This marks a panel that the advice names, with a rim and a tag that has a two-way arrow.
+pub view FlipMark(panel: Size, outline: Outline) {
+  top = outline.corners.min_by(corner => corner.y) else return
+
+  <g class="flip-mark" data-advised={names.panel_letter(panel)}>
+    <polygon points={points(outline.shrunk(1.1))}/>
+    <g transform="translate({top.x.round()} {max(top.y.round(), 50.0)})">
+      <circle r="46"/>
+      <path d="M-26 0H26M-12-15-27 0-12 15M12-15 27 0 12 15"/>
+    </g>
   </g>
 }

@@ -1,7 +1,12 @@
+import json
 import test_tabs { BrowserTab, css, open_blank_tab, role, wait }
+import ../boards/shifts { Shift }
+import ../rules/game { Standing }
+import ../rules/logbook { Logbook }
+import ../rules/panel { Pose }
 import ../inspector {
-  center, effort, expect_honest_figures, focus_panel, offer, offered_outlines, outlines, pick, pull,
-  shows_back, tangle_count,
+  advice, center, is_close, read_points, win_by_hints, effort, expect_honest_figures, focus_panel,
+  offer, offered_outlines, outlines, pick, pull, shows_back, tangle_count,
 }
 
 with test_tabs
@@ -27,6 +32,35 @@ fn has_offer(tab: BrowserTab) -> Bool {
   is_shown
 }
 
+// The panels that have a mark drawn round them.
+fn marked(tab: BrowserTab) -> List<Text> {
+  tab.texts(css(".panel .letter")).sorted().filter(letter => {
+    mark = "[data-advised={letter}] polygon"
+    if tab.count(css(mark)) == 0 { return false }
+    rim = read_points(tab, mark)
+    middle = (rim.sum(it => it.0) / F64(rim.size), rim.sum(it => it.1) / F64(rim.size))
+    is_close(middle, center(tab, letter))
+  })
+}
+
+fn expect_advice(tab: BrowserTab, to_flip: Str?) {
+  expect advice(tab)
+    == if to_flip is some(panels) {
+      "Sliding and turning can't clear this board. Flip at least {panels}."
+    } else {
+      "The order of the sockets forces no flip."
+    }
+
+  expect marked(tab) == letters_in(to_flip else "")
+}
+
+fn has_advice(tab: BrowserTab) -> Bool {
+  is_shown = tab.count(css("#advice")) == 1
+  expect tab.is_visible("Close hint") == is_shown
+  expect is_shown or tab.count(css(".flip-mark")) == 0
+  is_shown
+}
+
 test "a hint moves nothing until it's taken, and Undo takes it back" {
   tab = open_shift("4 am")
   dealt = outlines(tab)
@@ -35,6 +69,7 @@ test "a hint moves nothing until it's taken, and Undo takes it back" {
   expect outlines(tab) == dealt and tangle_count(tab) == 37 and effort(tab) == "0 moves, 1 hint"
   (promised, count) = (offered_outlines(tab), offered_count(tab))
   expect count < 37 and promised != dealt
+  expect_advice(tab, "3 panels, such as C, F and G")
   pick(tab, "B")
   tab.click("Take hint")
   wait(1s)
@@ -87,7 +122,7 @@ type Withdrawal =
   | start_over
   | reload
 
-test "any change to the layout withdraws the offer, as do a drag, another board and a fresh start" {
+test "a move or a drag withdraws the offer, and leaving the game closes the advice as well" {
   set_time_limit(240s)
   tab = open_shift("11 pm")
   focus_panel(tab, "A")
@@ -109,6 +144,7 @@ test "any change to the layout withdraws the offer, as do a drag, another board 
 
   if way is :drag_given_up { tab.press("escape") }
   expect not has_offer(tab)
+  expect has_advice(tab) == (way is not :other_board | :start_over | :reload)
 }
 
 test "picking a panel or a cluster leaves the offer, and so does a key that changes nothing" {
@@ -123,7 +159,7 @@ test "picking a panel or a cluster leaves the offer, and so does a key that chan
   expect has_offer(tab) and offer(tab) == shown and effort(tab) == "1 move, 1 hint"
 }
 
-test "the offer appears in a status that a screen reader already knows of" {
+test "the offer and the advice appear in a status that a screen reader already knows of" {
   tab = open_shift("11 pm")
   status = css(".hint [role=status]")
   expect tab.count(status) == 1 and tab.texts(css(".hint [role=status] p")).is_empty()
@@ -131,5 +167,127 @@ test "the offer appears in a status that a screen reader already knows of" {
     == "Show a move that leaves fewer tangles, and the flips needed"
   tab.press("h")
   expect tab.has_text(status, offer(tab)) and offer(tab).ends_with(" tangles.")
+  expect tab.has_text(status, "Flip at least 1 panel")
   expect tab.attribute("Take hint", "data-tip") == "Play the move that's outlined"
+}
+
+fn flip(tab: BrowserTab, letter: Str) {
+  focus_panel(tab, letter)
+  tab.press("f")
+  wait(1s)
+}
+
+test "the advice outlasts the offer, and follows every flip, undo and redo" {
+  set_time_limit(120s)
+  tab = open_shift("6 am")
+  tab.press("h")
+  expect_advice(tab, "3 panels, such as A, E and L")
+  flip(tab, "L")
+  expect not has_offer(tab)
+  expect_advice(tab, "2 panels, such as A and E")
+  flip(tab, "I")
+  expect_advice(tab, "3 panels, such as A, E and I")
+  tab.click("Undo")
+  tab.click("Redo")
+  expect_advice(tab, "3 panels, such as A, E and I")
+  tab.click("Undo")
+  flip(tab, "A")
+  expect_advice(tab, "1 panel, such as E")
+  flip(tab, "E")
+  expect_advice(tab, none)
+  expect effort(tab) == "3 moves, 1 hint"
+}
+
+test "the early shifts need one flip or none" {
+  (shift, to_flip) = each(
+    ("10 pm", none),
+    ("11 pm", some("1 panel, such as A")),
+    ("12 am", some("1 panel, such as B")),
+    ("2 am", none),
+  )
+  tab = open_shift(shift)
+  tab.press("h")
+  expect_advice(tab, to_flip.map(it => it[..]))
+}
+
+// Opens a shift that was left with no moves or hints, but laid out like this.
+fn open_laid_out(shift: Shift, poses: [Pose]) -> BrowserTab {
+  var book = Logbook {}
+  book.write(:shift(shift), Standing { poses, move_count: 0, hint_count: 0 }, false)
+  tab = open_shift("10 pm")
+  tab.store(:local, "logbook", json.encode(book))
+  tab.reload()
+  tab
+}
+
+test "one turn from the mirror image of the dealer's layout, a hint wins and closes the advice" {
+  var poses =
+    Shift.first_light.deal().solution.poses().map(it => it.flipped().moved_to(2000 - it.x, it.y))
+  poses[0] = poses[0].turned(120)
+  tab = open_laid_out(:first_light, poses)
+  expect tangle_count(tab) == 4
+  tab.press("h")
+  expect offer(tab) == "Turn A as outlined, with no flip, to leave 0 tangles." and has_advice(tab)
+  tab.press("h")
+  expect tab.is_visible("All lines clear") and not has_advice(tab)
+  tab.click("Undo")
+  expect tangle_count(tab) == 4 and not has_advice(tab)
+}
+
+fn is_a_picked(tab: BrowserTab) -> Bool {
+  tab.count(css(`.ring[transform^="translate(592 1525)"]`)) == 1
+}
+
+test "a hint that's closed or reloaded away still counts, and the game sets no best score" {
+  set_time_limit(120s)
+  tab = open_shift("10 pm")
+  focus_panel(tab, "A")
+  tab.press("h")
+  expect has_offer(tab) and has_advice(tab)
+  each(tab.press("escape"), tab.click("Close hint"))
+  expect not has_offer(tab) and not has_advice(tab) and is_a_picked(tab)
+  tab.press("h")
+  tab.reload()
+  expect not has_offer(tab) and not has_advice(tab) and effort(tab) == "0 moves, 2 hints"
+  puzzle = Shift.ten_oclock.deal()
+  for i, letter in ["A", "B", "C", "D"] {
+    focus_panel(tab, letter)
+    degrees = puzzle.solution.panels[i].pose.turn - puzzle.start.panels[i].pose.turn
+    for _ in 0..degrees.floor_mod(360) / 15 { tab.press("e") }
+  }
+
+  expect tab.is_visible("All lines clear") and effort(tab) == "4 moves, 2 hints"
+  expect tab.texts(css("nav .cleared")) == ["10 pm"] and tab.count(css("#best")) == 0
+}
+
+test "Escape gives up a drag, then closes the hint, and then drops the selection" {
+  tab = open_shift("10 pm")
+  tab.press("h")
+  pull(tab, center(tab, "A"), (1000.0, 1000.0))
+  tab.press("escape")
+  tab.pointer_up()
+  expect has_advice(tab) and is_a_picked(tab)
+  tab.press("escape")
+  expect not has_advice(tab) and is_a_picked(tab)
+  tab.press("escape")
+  expect not is_a_picked(tab)
+
+  // It needs no selection, and isn't used up by the button's tip.
+  tab.click("Hint")
+  wait(1s)
+  tab.press("escape")
+  expect not has_offer(tab) and not has_advice(tab)
+}
+
+test "a drag that passes through a clear layout leaves the advice open" {
+  tab = open_shift("10 pm")
+  win_by_hints(tab)
+  home = center(tab, "A")
+  pull(tab, home, (1800.0, 200.0))
+  tab.pointer_up()
+  tab.press("h")
+  pull(tab, center(tab, "A"), home)
+  expect tangle_count(tab) == 0 and has_advice(tab)
+  tab.pointer_up()
+  expect tab.is_visible("All lines clear") and not has_advice(tab)
 }
