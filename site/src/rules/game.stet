@@ -46,7 +46,8 @@ pub type Game {
   claim is_wired_alike(@board, @puzzle.start)
   claim every method { @puzzle == old @puzzle }
   // Nothing hides a hint, so a game that had one can't set a best score.
-  claim every method except [show_hint] { @hint_count == old @hint_count }
+  claim every method { @hint_count >= old @hint_count }
+  claim every method except [show_hint, count_hints_of] { @hint_count == old @hint_count }
   // An offer has been counted, and never outlasts the layout that it was made for.
   claim if @offer is some(offer) { @hint_count > 0 and offer.before == @board }
   claim @history.max_steps == undo_limit
@@ -219,6 +220,19 @@ pub fn Game.take_hint(edit self) {
 }
 
 pub fn Game.withdraw_offer(edit self) { @offer = none }
+
+// Counts the hints that another tab has shown. Returns false, and changes nothing, if that tab has
+// done anything else to the game.
+pub fn Game.count_hints_of(edit self, standing: Standing) -> Bool {
+  claim result == (@standing() == standing)
+  claim identical(self, Game { ..old self, hint_count: @hint_count })
+
+  is_same_game = standing.poses == @board.poses()
+    and standing.move_count == @move_count
+    and standing.hint_count >= @hint_count
+  if is_same_game { @hint_count = standing.hint_count }
+  is_same_game
+}
 
 // Nothing calls this. It's here for its claim, that a hint for each tangle is always enough to win.
 fn hints_lead_to_a_win(began: Game) -> Game {

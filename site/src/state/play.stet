@@ -128,7 +128,12 @@ fn catch_up() {
   if @saved.has_failed { return }
   latest = if @job is :overtime(_, _) { @logbook.overtime() else @job } else { @job }
   entry = @logbook.entry(latest) else return
-  if latest != @job or entry.standing != @game.standing() { load(latest) }
+  if latest == @job and @game.count_hints_of(entry.standing) { return }
+  (was_advising, hints_before) = (@is_advising and latest == @job, @game.hint_count)
+  load(latest)
+
+  // Only starting over lowers the count of hints.
+  @is_advising = was_advising and @game.hint_count >= hints_before and not @is_won
 }
 
 // A tab that the browser has frozen doesn't hear of the others' saves.

@@ -127,7 +127,9 @@ test "another tab costs this one its undo history only by moving on the same boa
   other.press("h")
   other.click("10 pm")
   expect tab.is_enabled("Undo")
-  for _ in 0..2 { other.press("h") }
+  other.press("h")
+  expect tab.is_enabled("Undo") and effort(tab) == "1 move, 1 hint"
+  other.press("h")
   expect tab.is_disabled("Undo") and effort(tab) == "2 moves, 1 hint"
 }
 

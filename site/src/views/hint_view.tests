@@ -291,3 +291,55 @@ test "a drag that passes through a clear layout leaves the advice open" {
   tab.pointer_up()
   expect tab.is_visible("All lines clear") and not has_advice(tab)
 }
+
+test "a move in another tab withdraws the offer, and the advice follows it" {
+  set_time_limit(120s)
+  (first, second) = (open_shift("12 am"), open_shift("12 am"))
+  first.press("h")
+  focus_panel(second, "C")
+  second.press("left")
+  slid = outlines(second)
+  expect outlines(first) == slid and not has_offer(first)
+  expect_advice(first, "1 panel, such as B")
+  first.press("h")
+  wait(1s)
+  expect outlines(first) == slid and has_offer(first) and effort(first) == "1 move, 2 hints"
+  flip(second, "B")
+  expect_advice(first, none)
+  expect not has_advice(second)
+}
+
+test "a hint in another tab is counted here, and leaves this tab's offer to be taken" {
+  (first, second) = (open_shift("12 am"), open_shift("12 am"))
+  for tab in [first, second] { tab.press("h") }
+  expect has_offer(first) and offer(first) == offer(second) and effort(first) == "0 moves, 2 hints"
+  first.press("h")
+  expect effort(second) == "1 move, 2 hints" and not has_offer(second)
+}
+
+type Ending = started_over | won | dealt_again
+
+test "the hint closes when another tab starts the board over, wins it or deals another" {
+  set_time_limit(120s)
+  (first, second) = (open_shift("Extra"), open_shift("Extra"))
+  first.press("h")
+  expect has_offer(first) and has_advice(first)
+  match each(Ending.all) {
+    :started_over => for label in ["Start over", "Yes, start over"] { second.click(label) }
+    :won => win_by_hints(second)
+    :dealt_again => for label in ["Quiet", "Yes, deal another"] { second.click(label) }
+  }
+
+  expect not has_offer(first) and not has_advice(first)
+}
+
+test "a win by hand sets no best score if a hint was shown in another tab" {
+  var poses = Shift.ten_oclock.deal().solution.poses()
+  poses[0] = poses[0].flipped()
+  (playing, peeking) = (open_laid_out(:ten_oclock, poses), open_shift("10 pm"))
+  has_peeked = each(true, false)
+  if has_peeked { peeking.press("h") }
+  flip(playing, "A")
+  expect playing.is_visible("All lines clear")
+    and playing.count(css("#best")) == Int(not has_peeked)
+}
