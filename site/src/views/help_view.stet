@@ -54,6 +54,12 @@ view Help(on.close) {
             "Panels with halos of one color hang from the rest by just two cords. "
             "Turning them over swaps those cords' places. Drag a halo to move them together."
           </dd>
+          <dt>"Hint"</dt>
+          <dd>
+            "Hint outlines a move that leaves fewer tangles, and Take hint plays it. "
+            "It also marks in blue the fewest panels that must be flipped, though straight cords may need more. "
+            "A hint counts as soon as it's shown, and that game sets no best score."
+          </dd>
         </dl>
       </div>
       <div>

@@ -28,3 +28,12 @@ test "the sound stays off after a reload" {
   tab.reload()
   expect tab.attribute("Sound", "aria-pressed") == "false"
 }
+
+test "the help says how a hint works, and what it costs" {
+  tab = open_tab("/")
+  tab.click("How to play")
+  expect tab.texts(css(".moves dt"))[4] == "Hint"
+  for words in ["Take hint plays it", "must be flipped", "sets no best score", "close the hint"] {
+    expect tab.has_text(role(:dialog), words)
+  }
+}

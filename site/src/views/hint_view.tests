@@ -343,3 +343,27 @@ test "a win by hand sets no best score if a hint was shown in another tab" {
   expect playing.is_visible("All lines clear")
     and playing.count(css("#best")) == Int(not has_peeked)
 }
+
+test "on a touch screen the board stays put, and is seen whole with the offer, advice and button" {
+  set_time_limit(180s)
+  (width, height) = each((390, 800), (360, 780), (844, 390), (768, 1024), (1100, 800), (1366, 650))
+  tab = open_blank_tab()
+  tab.add_touch_screen()
+  tab.resize(width, height)
+  tab.visit("/")
+  tab.tap("6 am")
+  place = tab.bounding_box(css("#board"))
+  tab.tap("Hint")
+  expect tab.bounding_box(css("#board")) == place
+  boxes = ["#board", "#offer", "#advice", ".tool-hint > span"].map(it => tab.bounding_box(css(it)))
+  for box in boxes {
+    expect 0.0 <= box.x < box.x + box.width <= F64(width)
+    expect 0.0 <= box.y < box.y + box.height <= F64(height)
+    expect boxes.count(other => other.overlaps(box)) == 1
+  }
+
+  expect has_offer(tab) and not tab.overflows_horizontally(css(".tools"))
+  expect not tab.overflows_horizontally(css("html")) and not tab.overflows_horizontally("Take hint")
+  tab.tap("Close hint")
+  expect tab.bounding_box(css("#board")) == place and not has_advice(tab)
+}

@@ -38,6 +38,10 @@
   .long, .tool-hint:not(.offering) span { display: none }
 }
 
+@container (width < 27rem) {
+  .offering span { width: min-content; line-height: 1.1; white-space: normal }
+}
+
 @container (width < 21rem) {
   .tools button:not(.offering) span { display: none }
 }
