@@ -34,7 +34,7 @@ fn ends_of(board: Board) -> List<End> {
 
 // Follow a cord to its far end, go clockwise round that panel to the next cord, and so on, and you
 // come back to where you began. By Euler's formula, a board that's all in one piece can lie flat
-// just when there are two more such loops than it has cords beyond its panels.
+// just when its panels and these loops together outnumber its cords by two.
 fn could_lie_flat(board: Board, ends: [End], flipping: Group) -> Bool {
   var is_seen = List.filled(ends.size, false), loops = 0
   for first in 0..ends.size {

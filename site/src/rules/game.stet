@@ -236,7 +236,7 @@ pub fn Game.count_hints_of(edit self, standing: Standing) -> Bool {
 
 // Nothing calls this. It's here for its claim, that a hint for each tangle is always enough to win.
 fn hints_lead_to_a_win(began: Game) -> Game {
-  claim tangles.is_clear(result.board)
+  claim tangles.find(result.board).is_empty()
 
   var game = copy began
   most = tangles.find(began.board).size
