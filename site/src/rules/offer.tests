@@ -29,6 +29,25 @@ test "an offer may slide a panel right up to another, but not so that they touch
   expect offer_to(blocked(), 2, :slide(400, -500)) is none
 }
 
+test "two panels that overlap may be carried along together, but not onto a third" {
+  // E lies partly on C, and hangs from D.
+  board = wired(blocked().panels + [square(950, 850)], blocked().cords + [cord(4, 3, 3, 2)])
+  expect board.panels[2].overlaps(board.panels[4])
+  for (step, is_allowed) in [(200, true), (400, false)] {
+    var after = copy board
+    for panel in [2, 4] {
+      after.arrange(moves.poses_after(after, :panel(panel), :slide(step + step / 5, -step)))
+    }
+
+    expect tangles.find(after).size < tangles.find(board).size
+    expect after.panels[4].overlaps(after.panels[3]) != is_allowed
+    expect (Offer.check(board, after.poses()) is not none) == is_allowed
+  }
+
+  // Nor may one of them be slid to a new place on the other.
+  expect offer_to(board, 2, :slide(100, -60)) is none
+}
+
 test "an offer never raises the flips needed, even to clear many tangles" {
   board = Shift.first_light.deal().start
   before = tangles.find(board).size
