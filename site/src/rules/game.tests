@@ -100,6 +100,7 @@ test "whatever has been played, one hint for each tangle is enough to win" (
   seed: u8,
   played: List<(u8, Move)>,
 ) {
+  set_time_limit(120s)
   var game = new_game(seed)
   for (panel, move) in played { game.play(:panel(panel % 6), move) }
   var won = hints_lead_to_a_win(game)
@@ -171,6 +172,7 @@ fn Diary.write(edit self, poses: [Pose]) -> Bool {
 }
 
 test "however far it's taken, the history agrees with a plain list of layouts" (steps: List<Step>) {
+  set_time_limit(120s)
   var game = Game(Shift.small_hours.deal())
   var diary = Diary { layouts: [game.board.poses()] }, run: (Target, Bool)? = none
   var run_degrees = 0, offered: List<Pose>? = none

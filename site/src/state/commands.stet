@@ -5,20 +5,20 @@ import ./play
 
 const slide_step = 25
 
-pub table Command | label: Str                 | keys: Str {
-  turn_left       | "Turn left"                | "q"
-  turn_right      | "Turn right"               | "e"
-  flip            | "Flip"                     | "f"
-  turn_over       | "Turn over cluster"        | "c"
-  take_cluster    | "Select the whole cluster" | "g"
-  slide_left      | "Slide left"               | "left"
-  slide_right     | "Slide right"              | "right"
-  slide_up        | "Slide up"                 | "up"
-  slide_down      | "Slide down"               | "down"
+pub table Command | label: Str                  | keys: Str {
+  turn_left       | "Turn left"                 | "q"
+  turn_right      | "Turn right"                | "e"
+  flip            | "Flip"                      | "f"
+  turn_over       | "Turn over cluster"         | "c"
+  take_cluster    | "Select the whole cluster"  | "g"
+  slide_left      | "Slide left"                | "left"
+  slide_right     | "Slide right"               | "right"
+  slide_up        | "Slide up"                  | "up"
+  slide_down      | "Slide down"                | "down"
   let_go          | "Let go, or close the hint" | "escape"
-  undo            | "Undo"                     | "mod+z"
-  redo            | "Redo"                     | "mod+shift+z"
-  hint            | "Hint"                     | "h"
+  undo            | "Undo"                      | "mod+z"
+  redo            | "Redo"                      | "mod+shift+z"
+  hint            | "Hint"                      | "h"
 }
 
 pub fn Command.shortcut(self) -> shortcuts.Command<Command> {

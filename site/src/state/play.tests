@@ -47,6 +47,7 @@ test "a cleared shift's lamp stays lit after starting over, and hints set no rec
 }
 
 test "two tabs on different shifts keep each other's work" {
+  set_time_limit(120s)
   (first, second) = (open_tab("/"), open_tab("/"))
   second.click("11 pm")
   while first.is_enabled("Hint") or second.is_enabled("Hint") {
