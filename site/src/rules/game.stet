@@ -40,14 +40,22 @@ pub type Game {
   // The hint that's being shown, and hasn't been taken yet.
   pub readonly offer: Offer? = none,
   history: History<Snapshot> = History<Snapshot>.new(max_steps: undo_limit),
+  // For each Start over that's in effect, the hints that it took off the count.
+  hints_put_away: List<Size> = [],
+  // For each that has been undone, the hints that came after it, which Redo leaves on the count.
+  hints_ahead: List<Size> = [],
   run: Run? = none,
 }
   // No call is ever unplugged: whatever is played, every cord is in the sockets that it began in.
   claim is_wired_alike(@board, @puzzle.start)
   claim every method { @puzzle == old @puzzle }
-  // Nothing hides a hint, so a game that had one can't set a best score.
-  claim every method { @hint_count >= old @hint_count }
-  claim every method except [show_hint, count_hints_of] { @hint_count == old @hint_count }
+  // Nothing hides a hint, so a game that had one can't set a best score. Only starting over takes
+  // any off the count, and it keeps them for Undo.
+  claim every method { @hints_seen() >= old @hints_seen() }
+  claim every method except [show_hint, count_hints_of] { @hints_seen() == old @hints_seen() }
+  claim every method except [start_over, undo, redo] {
+    @hints_put_away == old @hints_put_away and @hints_ahead == old @hints_ahead
+  }
   // An offer has been counted, and never outlasts the layout that it was made for.
   claim if @offer is some(offer) { @hint_count > 0 and offer.before == @board }
   claim @history.max_steps == undo_limit
@@ -55,6 +63,8 @@ pub type Game {
   claim if @run is some(:turns(piece, from, degrees)) {
     @board.poses() == moves.poses_after(from, piece, :turn(degrees))
   }
+
+spec fn Game.hints_seen(self) -> Int { @hint_count + @hints_put_away.sum() }
 
 pub fn Game.new(take puzzle: Puzzle) -> Game {
   claim result.puzzle == puzzle and result.board == puzzle.start
@@ -250,6 +260,21 @@ fn hints_lead_to_a_win(began: Game) -> Game {
   game
 }
 
+// Gives a fresh game, as one step, even if no panel has to move.
+pub fn Game.start_over(edit self) {
+  claim @board == @puzzle.start and @move_count == 0 and @hint_count == 0
+  claim @offer is none and @run is none and is_step_from(self, old self)
+
+  @history.record(@snapshot())
+  @board = copy @puzzle.start
+  @hints_put_away.push(@hint_count)
+  @hints_ahead.clear()
+  (@move_count, @hint_count, @offer, @run) = (0, 0, none, none)
+}
+
+// Every other step leaves at least one move on the count.
+pub fn Game.has_just_started_over(self) -> Bool { @move_count == 0 and @can_undo() }
+
 pub fn Game.can_undo(self) -> Bool { @history.can_undo() }
 
 pub fn Game.can_redo(self) -> Bool { @history.can_redo() }
@@ -258,22 +283,61 @@ pub fn Game.undo(edit self) {
   claim @snapshot() == old @step_behind()
   claim if old @can_undo() { @can_redo() and @step_ahead() == old @snapshot() }
   claim if not old @can_undo() { identical(self, old self) }
+  claim @hint_count >= old @hint_count
+  claim if old @move_count > 0 { @hint_count == old @hint_count }
 
+  undoes_start_over = @has_just_started_over()
   var snapshot = @snapshot()
   if not @history.undo(edit snapshot) { return }
   @run = none
   @restore(snapshot)
+  if undoes_start_over {
+    @hints_ahead.push(@hint_count)
+    @hint_count += @hints_put_away.pop() else panic("starting over puts a count away")
+  }
 }
 
 pub fn Game.redo(edit self) {
   claim @snapshot() == old @step_ahead()
   claim if old @can_redo() { @can_undo() and @step_behind() == old @snapshot() }
   claim if not old @can_redo() { identical(self, old self) }
+  claim if @move_count > 0 { @hint_count == old @hint_count }
 
   var snapshot = @snapshot()
   if not @history.redo(edit snapshot) { return }
   @run = none
   @restore(snapshot)
+  if @has_just_started_over() {
+    hints_after = @hints_ahead.pop() else panic("undoing a start over keeps its count")
+    @hints_put_away.push(@hint_count - hints_after)
+    (@hint_count, @offer) = (hints_after, none)
+  }
+}
+
+// Nothing calls this. It's here for its claims, about a look at the board as it was dealt.
+fn look_and_go_back(began: Game, wants_hint: Bool) -> Game {
+  claim result.board == began.board and result.move_count == began.move_count
+
+  // No hint is lost on the way, whether it was shown before or during the look.
+  claim result.hint_count == began.hint_count + Int(wants_hint)
+
+  var game = copy began
+  game.start_over()
+  if wants_hint { game.show_hint() }
+  game.undo()
+  game
+}
+
+// Nor this. Going a step one way and then the other changes nothing that's saved, hints included.
+fn step_and_return(began: Game, undoes_first: Bool) -> Game {
+  proved require if undoes_first { began.can_undo() } else { began.can_redo() }
+  claim result.standing() == began.standing()
+
+  var game = copy began
+  if undoes_first { game.undo() }
+  game.redo()
+  if not undoes_first { game.undo() }
+  game
 }
 
 fn Game.snapshot(self) -> Snapshot {

@@ -142,7 +142,16 @@ fn overlap(a: Panel, b: Panel) -> Bool {
 // There are few of these, so that nudges often come in runs, and some moves change nothing.
 type Target = lone_panel | member | whole_cluster
 type Push = left | far_left | round | nowhere | over
-type Step = play(Target, Push) | nudge(Target, Push) | show_hint | take_hint | undo | redo | reload
+
+type Step =
+  | play(Target, Push)
+  | nudge(Target, Push)
+  | show_hint
+  | take_hint
+  | start_over
+  | undo
+  | redo
+  | reload
 
 table move_of(push: Push) -> Move {
   :left     => :slide(-25, 0)
@@ -161,18 +170,41 @@ fn piece_of(target: Target, board: Board) -> Piece {
 }
 
 // Every layout so far, and the place among them that undo and redo have led to.
-data Diary { layouts: List<List<Pose>>, place: Size = 0, earlier_moves: Size = 0 }
+data Diary {
+  layouts: List<List<Pose>>,
+  place: Size = 0,
+  earlier_moves: Size = 0,
+  // The places that starting over led to.
+  fresh_starts: List<Size> = [],
+  // The place where each hint was shown.
+  hints: List<Size> = [],
+}
 
 // Returns false if there's nothing new to write.
 fn Diary.write(edit self, poses: [Pose]) -> Bool {
   if poses == @layouts[@place] { return false }
-  @layouts = @layouts[..@place + 1] + [poses]
-  @place += 1
+  @add(poses)
   true
 }
 
-test "however far it's taken, the history agrees with a plain list of layouts" (steps: List<Step>) {
-  set_time_limit(120s)
+// What could have been redone is forgotten, apart from its hints.
+fn Diary.add(edit self, poses: [Pose]) {
+  place = @place
+  @layouts = @layouts[..place + 1] + [poses]
+  @fresh_starts.retain(it => it <= place)
+  @hints = @hints.map(it => min(it, place))
+  @place += 1
+}
+
+fn Diary.fresh_start(self) -> Size? { @fresh_starts.last_where(it => it <= @place) }
+
+fn Diary.move_count(self) -> Int {
+  if @fresh_start() is some(start) { @place - start } else { @earlier_moves + @place }
+}
+
+fn Diary.hint_count(self) -> Size { @hints.count(it => it >= (@fresh_start() else 0)) }
+
+fn expect_plain_history(steps: [Step]) {
   var game = Game(Shift.small_hours.deal())
   var diary = Diary { layouts: [game.board.poses()] }, run: (Target, Bool)? = none
   var run_degrees = 0, offered: List<Pose>? = none
@@ -207,6 +239,7 @@ test "however far it's taken, the history agrees with a plain list of layouts" (
       }
       :show_hint => {
         game.show_hint()
+        if offered is none and not game.is_won() { diary.hints.push(place) }
         offered = game.offer?.after.poses()
       }
       :take_hint => {
@@ -216,6 +249,11 @@ test "however far it's taken, the history agrees with a plain list of layouts" (
         }
 
         game.take_hint()
+      }
+      :start_over => {
+        game.start_over()
+        diary.add(game.puzzle.start.poses())
+        diary.fresh_starts.push(diary.place)
       }
       :undo => {
         game.undo()
@@ -229,21 +267,73 @@ test "however far it's taken, the history agrees with a plain list of layouts" (
         game = Game.resume(Shift.small_hours.deal(), json.decode(json.encode(game.standing())))
         diary = Diary {
           layouts: [diary.layouts[place]],
-          earlier_moves: diary.earlier_moves + place,
+          earlier_moves: diary.move_count(),
+          hints: List.filled(diary.hint_count(), 0),
         }
 
         run = none
       }
     }
 
-    if step is :undo | :redo and diary.place != place { run = none }
+    if step is :start_over | :undo | :redo and diary.place != place { run = none }
+    if diary.place > place and diary.fresh_starts.has(diary.place) { offered = none }
     if step is :reload or diary.layouts[diary.place] != before { offered = none }
     expect game.board.poses() == diary.layouts[diary.place]
     expect game.offer?.after.poses() == offered
-    expect game.move_count == diary.earlier_moves + diary.place
+    expect game.move_count == diary.move_count() and game.hint_count == diary.hint_count()
     expect game.can_undo() == (diary.place > 0)
     expect game.can_redo() == (diary.place < diary.layouts.size - 1)
   }
+}
+
+test "however far it's taken, the history agrees with a plain list of layouts" (steps: List<Step>) {
+  set_time_limit(120s)
+  expect_plain_history(steps)
+}
+
+// Generated steps seldom go back and forth over several fresh starts, with hints on each side.
+test "the history agrees with the plain list in long walks over fresh starts" {
+  set_time_limit(120s)
+  var rng = random.new(each(0..8))
+  choices: List<Step> = [
+    :nudge(:member, :round), :show_hint, :show_hint, :take_hint, :start_over, :start_over,
+  ]
+    + List.filled(6, Step.undo)
+    + List.filled(5, Step.redo)
+  expect_plain_history(List.filled_by(100, _ => choices[rng.below(choices.size)]))
+}
+
+test "undoing a start over adds up the hints, and redoing it keeps only those that followed it" {
+  var game = new_game(1)
+  for _ in 0..2 { expect follow_hint(edit game) }
+  game.start_over()
+  expect (game.move_count, game.hint_count) == (0, 0)
+  game.show_hint()
+  for _ in 0..2 {
+    game.undo()
+    expect (game.move_count, game.hint_count) == (2, 3)
+    game.redo()
+    expect (game.move_count, game.hint_count) == (0, 1)
+  }
+
+  game.undo()
+  game.show_hint()
+  game.redo()
+  expect (game.move_count, game.hint_count) == (0, 1)
+  game.undo()
+  expect (game.move_count, game.hint_count) == (2, 4)
+}
+
+test "starting over is one of undo's thousand steps" {
+  var game = new_game(1)
+  game.play(:panel(0), :flip)
+  flipped = game.board.poses()
+  game.start_over()
+  moves_since = each(999, 1000)
+  for _ in 0..moves_since { game.play(:panel(1), :turn(1)) }
+  while game.can_undo() { game.undo() }
+  expect (game.board.poses(), game.move_count)
+    == if moves_since == 999 { (flipped, 1) } else { (game.puzzle.start.poses(), 0) }
 }
 
 test "undo goes back a thousand moves, and no further" {
