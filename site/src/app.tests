@@ -64,7 +64,8 @@ test "every cord is drawn in the same two sockets after every kind of change" {
   tab.reload()
   expect wiring(tab) == dealt and effort(tab) == "7 moves, 1 hint"
   tab.click("Start over")
-  tab.click("Yes, start over")
   wait(1s)
   expect wiring(tab) == dealt and effort(tab) == "0 moves"
+  tab.click("Undo")
+  expect wiring(tab) == dealt and effort(tab) == "7 moves, 1 hint"
 }

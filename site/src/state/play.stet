@@ -151,9 +151,14 @@ pub fn open_overtime() {
 
 pub fn deal_overtime(traffic: Traffic) { open(:overtime(traffic, u32.wrap(Random.below(1 << 32)))) }
 
-pub fn restart() {
+pub fn start_over() {
+  clear_desk()
+  change_smoothly(it => it.start_over())
+}
+
+// A fresh game has nothing picked or held, and no advice.
+fn clear_desk() {
   (@selected, @drag, @unpaired_tap, @is_advising) = (none, none, none, false)
-  change_smoothly(it => it = Game(it.puzzle))
 }
 
 pub fn select(piece: Piece?) {
@@ -222,7 +227,10 @@ pub fn nudge(move: Move) {
 
 pub fn undo() { change_smoothly(it => it.undo()) }
 
-pub fn redo() { change_smoothly(it => it.redo()) }
+pub fn redo() {
+  change_smoothly(it => it.redo())
+  if @game.has_just_started_over() { clear_desk() }
+}
 
 // The first press shows an offer, and the second takes it.
 pub fn hint() {

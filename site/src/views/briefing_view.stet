@@ -52,7 +52,7 @@ pub view BriefingView() {
         :shift(shift) => if play.is_won { <Onward from={shift}/> }
         :overtime(_, _) => <Dealer/>
       }
-      <button class="ghost" disabled={play.is_untouched} on.click={start_over()}>
+      <button class="ghost" disabled={play.is_untouched} on.click={play.start_over()}>
         <Icon name={icons.refresh_ccw}/>
         "Start over"
       </button>
@@ -84,20 +84,18 @@ view Dealer() {
   </div>
 }
 
-action start_over() {
-  skip if running
-
-  if await may_abandon("Start this board over?", "Yes, start over") { play.restart() }
-}
-
 action deal(traffic: Traffic) {
   skip if running
 
-  if await may_abandon("Give up this board?", "Yes, deal another") { play.deal_overtime(traffic) }
+  if await may_abandon() { play.deal_overtime(traffic) }
 }
 
-// This asks only if there's unfinished work to lose.
-fn may_abandon(question: Str, yes: Str) -> Bool {
+// This asks only if the game is unfinished, and has moves or hints to lose.
+fn may_abandon() -> Bool {
   if play.is_won or play.is_untouched { return true }
-  await dialog.confirm(question, detail: "Your moves on it will be lost.", accept: yes)
+  await dialog.confirm(
+    "Give up this board?",
+    detail: "Your moves on it will be lost.",
+    accept: "Yes, deal another",
+  )
 }

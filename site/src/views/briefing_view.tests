@@ -72,21 +72,18 @@ test "a cluster is dragged as one piece by its halo" {
   expect is_close(center(tab, "C"), (c.0 + 100.0, c.1 + 300.0)) and center(tab, "D") == d
 }
 
-test "starting over asks first, and then forgets the moves and the hints" {
+test "starting over gives a fresh game, with no moves, no hints and nothing picked" {
   tab = open_tab("/")
   start = corners(tab, "A")
   expect tab.is_disabled("Start over")
   follow_hint(tab)
   focus_panel(tab, "A")
   tab.press("f")
-  tab.click("Start over")
-  tab.press("f")
-  tab.click("Cancel")
   expect effort(tab) == "2 moves, 1 hint"
   tab.click("Start over")
-  tab.click("Yes, start over")
   wait(1s)
   expect corners(tab, "A") == start and effort(tab) == "0 moves"
+  expect tab.is_disabled("Start over") and tab.is_disabled("Flip")
 }
 
 test "the shift can be changed in the middle of a flip" {
@@ -108,6 +105,10 @@ test "overtime deals new boards of three sizes, and asks before it throws work a
   tab.click("Busy")
   expect tab.count(css(".panel")) == 8 and tab.is_visible("Busy overtime")
   tab.click("Hint")
+  tab.click("Frantic")
+  tab.press("h")
+  tab.click("Cancel")
+  expect tab.is_visible("Busy overtime") and effort(tab) == "0 moves, 1 hint"
   tab.click("Frantic")
   expect tab.count(css(".panel")) == 8
   tab.click("Yes, deal another")

@@ -138,7 +138,7 @@ test "a move or a drag withdraws the offer, and leaving the game closes the advi
     :redo => tab.click("Redo")
     :drag | :drag_given_up => pull(tab, center(tab, "C"), (1000.0, 1000.0))
     :other_board => for shift in ["10 pm", "11 pm"] { tab.click(shift) }
-    :start_over => for label in ["Start over", "Yes, start over"] { tab.click(label) }
+    :start_over => tab.click("Start over")
     :reload => tab.reload()
   }
 
@@ -325,7 +325,7 @@ test "the hint closes when another tab starts the board over, wins it or deals a
   first.press("h")
   expect has_offer(first) and has_advice(first)
   match each(Ending.all) {
-    :started_over => for label in ["Start over", "Yes, start over"] { second.click(label) }
+    :started_over => second.click("Start over")
     :won => win_by_hints(second)
     :dealt_again => for label in ["Quiet", "Yes, deal another"] { second.click(label) }
   }

@@ -1,0 +1,183 @@
+// Starting over, and taking it back, as a player sees it.
+import test_tabs { BrowserTab, css, open_blank_tab, wait }
+import ../boards/shifts { Shift }
+import ../inspector {
+  effort, expect_honest_figures, focus_panel, has_turned, heading, outlines, shows_back,
+  tangle_count, Xy,
+}
+
+with test_tabs
+
+fn open_shift(shift: Str) -> BrowserTab {
+  tab = open_blank_tab()
+  tab.store(:local, "muted", "true")
+  tab.visit("/")
+  tab.set_frame_rate(4)
+  tab.click(shift)
+  tab
+}
+
+// Starting over drops the selection, even if a panel's button still has the focus.
+fn press_on(tab: BrowserTab, letter: Str, keys: [Str]) {
+  focus_panel(tab, letter)
+  tab.press("enter")
+  for key in keys { tab.press(key) }
+}
+
+fn flip(tab: BrowserTab, letters: [Str]) {
+  for letter in letters { press_on(tab, letter, ["f"]) }
+}
+
+// Where the panels are drawn, once they've stopped gliding.
+fn layout(tab: BrowserTab) -> List<List<Xy>> {
+  wait(1s)
+  outlines(tab)
+}
+
+fn score(tab: BrowserTab) -> Text { "{tangle_count(tab)} tangles, {effort(tab)}" }
+
+test "Start over doesn't ask, Undo goes back through it, and Redo starts over again" {
+  tab = open_shift("11 pm")
+  dealt = layout(tab)
+  flip(tab, ["A"])
+  one_flipped = layout(tab)
+  flip(tab, ["B"])
+  both_flipped = layout(tab)
+  expect score(tab) == "12 tangles, 2 moves"
+  tab.click("Start over")
+  expect tab.count(css("dialog[open]")) == 0
+  expect layout(tab) == dealt and score(tab) == "9 tangles, 0 moves"
+  tab.click("Undo")
+  expect layout(tab) == both_flipped and score(tab) == "12 tangles, 2 moves"
+  expect_honest_figures(tab)
+  tab.click("Undo")
+  expect layout(tab) == one_flipped and effort(tab) == "1 move"
+  for _ in 0..2 { tab.click("Redo") }
+  expect layout(tab) == dealt and effort(tab) == "0 moves" and tab.is_disabled("Redo")
+}
+
+test "Undo takes back the moves since starting over first, and a new move ends what could be redone" {
+  tab = open_shift("11 pm")
+  flip(tab, ["A", "B"])
+  put_away = layout(tab)
+  tab.click("Start over")
+  flip(tab, ["C"])
+  since = layout(tab)
+  expect effort(tab) == "1 move"
+  for _ in 0..2 { tab.press("ctrl+z") }
+  expect layout(tab) == put_away and effort(tab) == "2 moves"
+  for _ in 0..2 { tab.press("ctrl+shift+z") }
+  expect layout(tab) == since and effort(tab) == "1 move"
+  for _ in 0..2 { tab.press("ctrl+z") }
+  flip(tab, ["D"])
+  expect score(tab) == "11 tangles, 3 moves" and tab.is_disabled("Redo")
+}
+
+// The button is disabled while it has the focus. Asking for reduced motion runs this in Chromium.
+test "Ctrl+Z works straight after a press of Start over" {
+  tab = open_shift("11 pm")
+  tab.set_reduced_motion(true)
+  flip(tab, ["A", "B"])
+  each(tab.click("Start over"), tab.press_in("Start over", "enter"))
+  expect effort(tab) == "0 moves"
+  tab.press("ctrl+z")
+  expect score(tab) == "12 tangles, 2 moves"
+}
+
+test "starting over is a step even if every panel is already where it was dealt" {
+  tab = open_shift("11 pm")
+  (dealt, was_back) = (layout(tab), shows_back(tab, "A"))
+  flip(tab, ["A", "A"])
+  expect layout(tab) == dealt and effort(tab) == "2 moves"
+  tab.click("Start over")
+  expect effort(tab) == "0 moves"
+  tab.click("Undo")
+  expect layout(tab) == dealt and effort(tab) == "2 moves"
+  tab.click("Undo")
+  wait(1s)
+  expect shows_back(tab, "A") != was_back and effort(tab) == "1 move"
+}
+
+test "starting over ends a run of turns, even when it's undone" {
+  tab = open_shift("11 pm")
+  dealt = heading(tab, "A")
+  press_on(tab, "A", ["e", "e"])
+  expect score(tab) == "12 tangles, 1 move"
+  for label in ["Start over", "Undo"] { tab.click(label) }
+  press_on(tab, "A", ["e"])
+  expect score(tab) == "15 tangles, 2 moves"
+  tab.click("Undo")
+  wait(1s)
+  expect has_turned(tab, "A", dealt, 30.0) and score(tab) == "12 tangles, 1 move"
+}
+
+test "the game that Undo or Redo leaves is saved, but the history isn't" {
+  tab = open_shift("11 pm")
+  dealt = layout(tab)
+  flip(tab, ["A", "B"])
+  for label in ["Start over", "Undo"] { tab.click(label) }
+  tab.reload()
+  expect score(tab) == "12 tangles, 2 moves"
+  tab.click("Start over")
+  if each(false, true) {
+    for label in ["Undo", "Redo"] { tab.click(label) }
+  }
+
+  if each(false, true) {
+    for shift in ["10 pm", "11 pm"] { tab.click(shift) }
+  } else {
+    tab.reload()
+  }
+
+  expect layout(tab) == dealt and effort(tab) == "0 moves" and tab.is_disabled("Undo")
+}
+
+test "another tab follows Start over, Undo and Redo, and its own move ends this tab's history" {
+  (first, second) = (open_shift("11 pm"), open_shift("11 pm"))
+  dealt = layout(second)
+  flip(first, ["A", "B"])
+  first.click("Start over")
+  expect layout(second) == dealt and effort(second) == "0 moves"
+  first.click("Undo")
+  expect score(second) == "12 tangles, 2 moves" and second.is_disabled("Undo")
+  first.click("Redo")
+  expect layout(second) == dealt and effort(second) == "0 moves" and first.is_enabled("Undo")
+  flip(second, ["C"])
+  expect effort(first) == "1 move" and first.is_disabled("Undo")
+}
+
+test "an overtime board's Start over can be undone, but dealing another asks, and can't be" {
+  tab = open_shift("Extra")
+  flip(tab, ["A"])
+  flipped = layout(tab)
+  for label in ["Start over", "Undo"] { tab.click(label) }
+  expect layout(tab) == flipped and effort(tab) == "1 move"
+  tab.click("Busy")
+  expect tab.count(css("dialog[open]")) == 1 and tab.is_visible("Give up this board?")
+  tab.click("Yes, deal another")
+  expect tab.is_visible("Busy overtime") and effort(tab) == "0 moves"
+  expect tab.is_disabled("Undo") and tab.is_disabled("Redo")
+}
+
+fn win_first_shift_by_hand(tab: BrowserTab) {
+  puzzle = Shift.ten_oclock.deal()
+  for i, letter in ["A", "B", "C", "D"] {
+    degrees = puzzle.solution.panels[i].pose.turn - puzzle.start.panels[i].pose.turn
+    press_on(tab, letter, List.filled(degrees.floor_mod(360) / 15, "e"))
+  }
+}
+
+test "undoing Start over gives back a win, with its calls and its lamp" {
+  set_time_limit(120s)
+  tab = open_shift("10 pm")
+  win_first_shift_by_hand(tab)
+  (won, calls) = (layout(tab), tab.texts(css(".calls p")))
+  tab.click("Start over")
+  expect not tab.is_visible("All lines clear") and tab.texts(css(".calls p")) != calls
+  tab.click("Undo")
+  expect layout(tab) == won and score(tab) == "0 tangles, 4 moves"
+  expect tab.is_visible("All lines clear") and tab.texts(css(".calls p")) == calls
+  expect tab.texts(css("nav .cleared")) == ["10 pm"]
+  expect tab.texts(css("#best")) == ["Your best is 4 moves, with no hints."]
+  expect_honest_figures(tab)
+}
