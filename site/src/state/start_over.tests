@@ -3,7 +3,7 @@ import test_tabs { BrowserTab, css, open_blank_tab, wait }
 import ../boards/shifts { Shift }
 import ../inspector {
   effort, expect_honest_figures, focus_panel, has_turned, heading, outlines, shows_back,
-  tangle_count, Xy,
+  tangle_count, Xy, advice, offer, win_by_hints,
 }
 
 with test_tabs
@@ -180,4 +180,71 @@ test "undoing Start over gives back a win, with its calls and its lamp" {
   expect tab.texts(css("nav .cleared")) == ["10 pm"]
   expect tab.texts(css("#best")) == ["Your best is 4 moves, with no hints."]
   expect_honest_figures(tab)
+}
+
+fn has_best(tab: BrowserTab) -> Bool { tab.count(css("#best")) == 1 }
+
+test "a win by hints sets no best score when Undo or Redo brings it back" {
+  tab = open_shift("10 pm")
+  flip(tab, ["A"])
+  tab.click("Start over")
+  win_by_hints(tab)
+  if each(false, true) {
+    for label in ["Start over", "Undo"] { tab.click(label) }
+  } else {
+    while tab.is_enabled("Undo") { tab.click("Undo") }
+    while tab.is_enabled("Redo") { tab.click("Redo") }
+  }
+
+  tab.reload()
+  expect score(tab) == "0 tangles, 3 moves, 3 hints" and not has_best(tab)
+}
+
+test "a hint that's shown during a look at the dealt board counts after Undo, from either tab" {
+  (tab, other) = (open_shift("10 pm"), open_shift("10 pm"))
+  flip(tab, ["A", "A"])
+  tab.click("Start over")
+  each(tab, other).click("Hint")
+  tab.click("Undo")
+  expect effort(tab) == "2 moves, 1 hint" and effort(other) == "2 moves, 1 hint"
+  win_first_shift_by_hand(tab)
+  expect tab.is_visible("All lines clear") and not has_best(tab)
+}
+
+test "Redo gives a fresh game, with no offer or advice, and that game can set a best score" {
+  (tab, other) = (open_shift("10 pm"), open_shift("10 pm"))
+  flip(tab, ["A", "A"])
+  for label in ["Hint", "Start over", "Undo"] { tab.click(label) }
+  expect effort(tab) == "2 moves, 1 hint" and offer(tab) == "" and advice(tab) == ""
+  press_on(tab, "B", [])
+  for shown in [tab, other] {
+    shown.click("Hint")
+    expect offer(shown) != "" and advice(shown) != ""
+  }
+
+  tab.click("Redo")
+  for shown in [tab, other] {
+    expect effort(shown) == "0 moves" and offer(shown) == "" and advice(shown) == ""
+  }
+
+  expect tab.is_disabled("Flip") and tab.is_disabled("Start over")
+  win_first_shift_by_hand(tab)
+  expect score(tab) == "0 tangles, 4 moves" and has_best(tab)
+}
+
+test "a game with only a hint can be started over, and Undo brings the hint's count back" {
+  tab = open_shift("11 pm")
+  for label in ["Hint", "Start over"] { tab.click(label) }
+  expect effort(tab) == "0 moves"
+  tab.click("Undo")
+  expect effort(tab) == "0 moves, 1 hint" and tab.is_disabled("Undo")
+}
+
+test "the advice follows Undo back to the layout that was put away" {
+  tab = open_shift("11 pm")
+  flip(tab, ["A"])
+  for label in ["Start over", "Hint"] { tab.click(label) }
+  expect advice(tab).ends_with("Flip at least 1 panel, such as A.")
+  tab.click("Undo")
+  expect advice(tab) == "The order of the sockets forces no flip." and offer(tab) == ""
 }
