@@ -60,6 +60,12 @@ view Help(on.close) {
             "It also marks in blue the fewest panels that must be flipped, though straight cords may need more. "
             "A hint counts as soon as it's shown, and that game sets no best score."
           </dd>
+          <dt>"Start over"</dt>
+          <dd>
+            "Start over gives the board as it was dealt. "
+            "Undo brings back your layout, with its moves and hints, until you reload or change boards. "
+            "Redo starts over again."
+          </dd>
         </dl>
       </div>
       <div>

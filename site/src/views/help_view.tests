@@ -37,3 +37,12 @@ test "the help says how a hint works, and what it costs" {
     expect tab.has_text(role(:dialog), words)
   }
 }
+
+test "the help says that Undo takes back Start over" {
+  tab = open_tab("/")
+  tab.click("How to play")
+  expect tab.texts(css(".moves dt"))[5] == "Start over"
+  for words in ["Undo brings back your layout", "until you reload", "Redo starts over again"] {
+    expect tab.texts(css(".moves dd"))[5].contains(words)
+  }
+}
