@@ -68,7 +68,7 @@ spec fn Game.hints_seen(self) -> Int { @hint_count + @hints_put_away.sum() }
 
 pub fn Game.new(take puzzle: Puzzle) -> Game {
   claim result.puzzle == puzzle and result.board == puzzle.start
-  claim result.move_count == 0 and result.hint_count == 0
+  claim result.move_count == 0 and result.hint_count == 0 and result.has_nothing_to_lose()
 
   Game { board: copy puzzle.start, puzzle }
 }
@@ -337,6 +337,24 @@ fn step_and_return(began: Game, undoes_first: Bool) -> Game {
   if undoes_first { game.undo() }
   game.redo()
   if not undoes_first { game.undo() }
+  game
+}
+
+// Another board may be dealt in place of such a game without asking.
+pub fn Game.has_nothing_to_lose(self) -> Bool { @move_count == 0 and @hint_count == 0 }
+
+// Nothing calls this. It claims that no mix of Undo and Redo finds any work in such a game.
+fn search_history(began: Game, undoes: [Bool]) -> Game {
+  proved require began.has_nothing_to_lose()
+  claim result.board == began.board and result.move_count == 0 and result.hint_count == 0
+
+  var game = copy began
+  for is_undo in undoes {
+    invariant identical(game, began)
+
+    if is_undo { game.undo() } else { game.redo() }
+  }
+
   game
 }
 

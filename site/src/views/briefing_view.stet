@@ -90,9 +90,8 @@ action deal(traffic: Traffic) {
   if await may_abandon() { play.deal_overtime(traffic) }
 }
 
-// This asks only if the game is unfinished, and has moves or hints to lose.
 fn may_abandon() -> Bool {
-  if play.is_won or play.is_untouched { return true }
+  if play.is_won or play.game.has_nothing_to_lose() { return true }
   await dialog.confirm(
     "Give up this board?",
     detail: "Your moves on it will be lost.",
