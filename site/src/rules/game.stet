@@ -341,7 +341,9 @@ fn step_and_return(began: Game, undoes_first: Bool) -> Game {
 }
 
 // Another board may be dealt in place of such a game without asking.
-pub fn Game.has_nothing_to_lose(self) -> Bool { @move_count == 0 and @hint_count == 0 }
+pub fn Game.has_nothing_to_lose(self) -> Bool {
+  @move_count == 0 and @hint_count == 0 and not @can_undo() and not @can_redo()
+}
 
 // Nothing calls this. It claims that no mix of Undo and Redo finds any work in such a game.
 fn search_history(began: Game, undoes: [Bool]) -> Game {
