@@ -109,6 +109,12 @@ pub fn pick(tab: BrowserTab, letter: Str) {
   tab.pointer_up()
 }
 
+// Browsers do this after two quick presses, each by its own rules, even if one was a drag or a tap.
+// The test browser does it only for `double_click`.
+pub fn report_double_click(tab: BrowserTab, letter: Str) {
+  tab.fire_event(css("[data-panel={letter}]"), "dblclick")
+}
+
 // A pixel is about three of the board's units.
 pub fn is_close(a: Xy, b: Xy) -> Bool { (a.0 - b.0).hypot(a.1 - b.1) < 7.0 }
 

@@ -1,7 +1,7 @@
 // The board on a touch screen.
 import random
 import test_tabs { BrowserTab, css, open_blank_tab, wait }
-import ../inspector { Xy, board, center, cords, effort, is_close, pick, pull, shows_back }
+import ../inspector { Xy, board, center, cords, effort, is_close, pick, pull, report_double_click, shows_back }
 
 with test_tabs
 
@@ -99,11 +99,6 @@ test "on a board of any size, a mouse drags once it has gone over 14 of the boar
 }
 
 fn tap(tab: BrowserTab, at: Xy) { touch(tab, at, [(4.0, 0.0)]) }
-
-// Some browsers do this after two taps, each by its own rules. The test browser never does.
-fn report_double_click(tab: BrowserTab, letter: Str) {
-  tab.fire_event(css("[data-panel={letter}]"), "dblclick")
-}
 
 test "a double tap flips a panel once, whether or not the browser reports a double click" {
   tab = open_touch_screen()

@@ -1,0 +1,52 @@
+// Clicks, drags and double clicks that run into each other.
+import test_tabs { BrowserTab, css, open_blank_tab, wait }
+import ../inspector {
+  Xy, board, center, effort, heading, is_close, outlines, pick, pull, report_double_click,
+  shows_back, tangle_count,
+}
+
+with test_tabs
+
+fn open_closing_time() -> BrowserTab {
+  tab = open_blank_tab()
+  tab.set_reduced_motion(true)
+  tab.visit("/")
+  tab.click("11 pm")
+  tab
+}
+
+fn backs(tab: BrowserTab) -> List<Bool> {
+  ["A", "B", "C", "D", "E"].map(letter => shows_back(tab, letter))
+}
+
+test "a panel that's clicked and then dragged at once isn't flipped, but a double click flips it" {
+  tab = open_closing_time()
+  (dealt, were_back) = (outlines(tab), backs(tab))
+  pick(tab, "A")
+  wait(200ms)
+  pull(tab, center(tab, "A"), (1414.0, 843.0))
+  tab.pointer_up()
+  report_double_click(tab, "A")
+  expect is_close(center(tab, "A"), (1414.0, 843.0)) and backs(tab) == were_back
+  expect tangle_count(tab) == 10 and effort(tab) == "1 move"
+  tab.click("Undo")
+  expect outlines(tab) == dealt
+  (x, y) = center(tab, "A")
+  tab.point_at(css(board), x, y)
+  tab.double_click(css(board))
+  expect shows_back(tab, "A") != were_back[0] and tangle_count(tab) == 9 and effort(tab) == "1 move"
+}
+
+test "a ring that's clicked and then dragged at once doesn't flip the panel that it's let go over" {
+  tab = open_closing_time()
+  (place, angle, were_back) = (center(tab, "A"), heading(tab, "A"), backs(tab))
+  ring = (1332.0, 843.0)
+  pick(tab, "A")
+  pull(tab, ring, ring)
+  tab.pointer_up()
+  pull(tab, ring, center(tab, "B"))
+  tab.pointer_up()
+  report_double_click(tab, "B")
+  expect center(tab, "A") == place and heading(tab, "A") != angle
+  expect backs(tab) == were_back and effort(tab) == "1 move"
+}
