@@ -50,3 +50,58 @@ test "a ring that's clicked and then dragged at once doesn't flip the panel that
   expect center(tab, "A") == place and heading(tab, "A") != angle
   expect backs(tab) == were_back and effort(tab) == "1 move"
 }
+
+table Press           | is_drag: Bool {
+  click               | false
+  wobble              | false
+  slide               | true
+  out_and_back        | true
+  given_up            | true
+  given_up_beforehand | true
+  interrupted         | true
+  from_nothing        | true
+}
+
+// Each of these ends with the mouse on A.
+fn press_and_release(tab: BrowserTab, press: Press) {
+  home = center(tab, "A")
+  away = (if home.0 > 1150.0 { 1100.0 } else { 1200.0 }, home.1)
+  match press {
+    :click => pull(tab, home, home)
+    :wobble => pull(tab, home, (home.0 + 10.0, home.1))
+    :slide => pull(tab, home, away)
+    :out_and_back => {
+      pull(tab, home, away)
+      tab.point_at(css(board), home.0, home.1)
+    }
+    :given_up => {
+      pull(tab, home, away)
+      tab.press("escape")
+    }
+    :given_up_beforehand => {
+      pull(tab, home, home)
+      tab.press("escape")
+      tab.point_at(css(board), away.0, away.1)
+    }
+    :interrupted => {
+      pull(tab, home, away)
+      tab.fire_event(css(board), "lostpointercapture")
+    }
+    :from_nothing => pull(tab, (30.0, 30.0), home)
+  }
+
+  tab.pointer_up()
+}
+
+test "of any two presses that are reported as a double click, just two that stayed still flip" {
+  set_time_limit(120s)
+  tab = open_closing_time()
+  first = each(Press.all)
+  var expected = backs(tab)
+  for second in Press.all {
+    for press in [first, second] { press_and_release(tab, press) }
+    report_double_click(tab, "A")
+    if not first.is_drag and not second.is_drag { expected[0] = not expected[0] }
+    expect (first, second, backs(tab)) == (first, second, expected)
+  }
+}
