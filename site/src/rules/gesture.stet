@@ -130,3 +130,27 @@ pub fn Drag.outcome(self, ended_ms: F64) -> Outcome {
     and @start.time_ms - first.ended_ms <= double_tap_ms
   if is_second { :double_tapped } else { :tapped(Tap { piece, ended_ms }) }
 }
+
+// A browser may report a double click for any two quick presses, even taps or drags. So this counts
+// the mouse's presses that have stayed still. It watches each until it's let go, unlike a Drag,
+// since a press may have been given up, or have taken hold of nothing.
+pub type Clicks { held: Pointer? = none, in_a_row: Size = 0 }
+
+pub fn Clicks.new() -> Clicks { Clicks {} }
+
+pub fn Clicks.press(edit self, pointer: Pointer) {
+  @held = pointer
+  @in_a_row = if pointer.is_touch { 0 } else { @in_a_row + 1 }
+}
+
+pub fn Clicks.follow(edit self, pointer: Pointer) {
+  if @held is some(start) and start.id == pointer.id and not is_wobble(start, pointer) {
+    @in_a_row = 0
+  }
+}
+
+pub fn Clicks.release(edit self, pointer: Pointer) {
+  if @held?.id == pointer.id { @held = none }
+}
+
+pub fn Clicks.could_be_double(self) -> Bool { @in_a_row >= 2 }

@@ -6,7 +6,7 @@ import ../rules/clusters
 import ../rules/flips
 import ../rules/game { Game }
 import ../rules/geometry { Point }
-import ../rules/gesture { Drag, Grip, Pointer, Tap }
+import ../rules/gesture { Clicks, Drag, Grip, Pointer, Tap }
 import ../rules/logbook { Logbook }
 import ../rules/moves { Move, Piece }
 import ../rules/scene
@@ -31,7 +31,7 @@ pub live advice: List<Size>? = if @is_advising { flips.needed(@game.board) } els
 
 // The next press takes this, so a drag or an interrupted touch parts the taps on either side of it.
 var unpaired_tap: Tap? = none
-var was_last_press_touch = false
+var clicks = Clicks()
 
 // The tangles as they were after the last move or drag.
 var announced = tangles.find(@game.board)
@@ -169,7 +169,7 @@ pub fn grip_at(point: Point) -> Grip? { gesture.grip_at(point, @shown, @hanging,
 
 // A second finger is ignored for as long as the first is holding something.
 pub fn press(pointer: Pointer) {
-  @was_last_press_touch = pointer.is_touch
+  @clicks.press(pointer)
   tap_before = @unpaired_tap.take()
   cancel_drag(pointer.id)
   if @drag is not none { return }
@@ -179,11 +179,13 @@ pub fn press(pointer: Pointer) {
 }
 
 pub fn drag_to(pointer: Pointer) {
+  @clicks.follow(pointer)
   if edit @drag is some(drag) and drag.start.id == pointer.id { drag.follow(pointer) }
   if @is_dragging and @game.offer is not none { @game.withdraw_offer() }
 }
 
 pub fn release(pointer: Pointer) {
+  @clicks.release(pointer)
   if @drag?.start.id != pointer.id { return }
   finished = @drag.take() else return
   piece = finished.grip.piece()
@@ -195,9 +197,9 @@ pub fn release(pointer: Pointer) {
   }
 }
 
-// Some browsers report a double click for taps too, but `release` has already judged those.
+// The browser may report one for taps or drags too, but `release` has already judged those.
 pub fn double_click(point: Point) {
-  if not @was_last_press_touch and grip_at(point) is some(:body(piece)) { flip(piece) }
+  if @clicks.could_be_double() and grip_at(point) is some(:body(piece)) { flip(piece) }
 }
 
 // Puts back whatever the pointer was holding.

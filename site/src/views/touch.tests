@@ -1,7 +1,9 @@
 // The board on a touch screen.
 import random
 import test_tabs { BrowserTab, css, open_blank_tab, wait }
-import ../inspector { Xy, board, center, cords, effort, is_close, pick, pull, report_double_click, shows_back }
+import ../inspector {
+  Xy, board, center, cords, effort, is_close, pick, pull, report_double_click, shows_back,
+}
 
 with test_tabs
 
