@@ -45,4 +45,61 @@ await runChecks({
       assert.equal(await tab.text("#effort"), "1 move");
     }
   },
+
+  async "wherever a roll begins, every notch moves just what the first did, or else scrolls"(open) {
+    // This window is short enough for the page to carry the board along under the mouse.
+    const tab = await open("6 am", 800, 900);
+    const dealt = await tab.panels();
+    let seed = 1;
+    const below = (limit) => (seed = seed * 48271 % 2147483647) % limit;
+    const seen = new Set();
+    for (let i = 0; i < 40; i++) {
+      const [x, y] = [40 + below(720), 100 + below(760)];
+      await tab.press("Escape");
+      await tab.moveToPixel(x, y);
+      const top = (await tab.boardBox()).y;
+      await tab.roll(1);
+      const held = Object.keys(turns(dealt, await tab.panels()));
+      await tab.roll(3);
+      const wanted = Object.fromEntries(held.map((letter) => [letter, 60]));
+      assert.deepEqual([x, y, turns(dealt, await tab.panels())], [x, y, wanted]);
+      assert.deepEqual([x, y, (await tab.boardBox()).y], [x, y, held.length > 0 ? top : top - 480]);
+      await tab.roll(-4);
+      assert.deepEqual([x, y, await tab.panels()], [x, y, dealt]);
+      seen.add(Math.min(held.length, 2));
+    }
+
+    assert.equal(seen.size, 3, "some rolls begin on nothing, some on a panel and some on a cluster");
+  },
+
+  async "a roll ends just when the mouse has gone over 8 pixels, or its piece isn't picked"(open) {
+    const stray = (...path) => async (tab) => {
+      const { x, y } = tab.pixel;
+      for (const [right, down] of path) await tab.moveToPixel(x + right, y + down);
+    };
+    const focusPanel = (tab, number) =>
+      tab.run((number) => document.querySelectorAll("[aria-label=Panels] button")[number].focus(), number);
+    const interruptions = [
+      ["8 pixels left", false, stray([-8, 0])],
+      ["8 pixels each way", false, stray([8, 0], [0, -8], [0, 8], [-8, 0], [0, 0])],
+      ["picking it again", false, (tab) => focusPanel(tab, 0)],
+      ["9 pixels left", true, stray([-9, 0])],
+      ["9 pixels left in small steps", true, stray([-3, 0], [-6, 0], [-9, 0])],
+      ["6 pixels left and 6 up", true, stray([-6, -6])],
+      ["9 pixels and back", true, stray([9, 0], [0, 0])],
+      ["off the board and back", true, stray([-400, 0], [0, 0])],
+      ["Escape", true, (tab) => tab.press("Escape")],
+      ["picking another and then it", true, async (tab) => { await focusPanel(tab, 3); await focusPanel(tab, 0); }],
+    ];
+    for (const [name, endsRoll, interrupt] of interruptions) {
+      const tab = await open("2 am");
+      await tab.moveTo(cornerOfA);
+      await tab.roll(2);
+      const before = await tab.panels();
+      await interrupt(tab);
+      await tab.roll(1);
+      const turned = turns(before, await tab.panels());
+      assert.deepEqual([name, turned], [name, endsRoll ? { A: 15, B: 15, C: 15 } : { A: 15 }]);
+    }
+  },
 });
