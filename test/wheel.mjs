@@ -102,4 +102,19 @@ await runChecks({
       assert.deepEqual([name, turned], [name, endsRoll ? { A: 15, B: 15, C: 15 } : { A: 15 }]);
     }
   },
+
+  async "the wheel turns the panel that's being dragged, and nothing behind a dialog"(open) {
+    const tab = await open("2 am");
+    const dealt = await tab.panels();
+    await tab.moveTo(dealt.D.place);
+    await tab.down();
+    await tab.moveTo([1950, 50]);
+    await tab.roll(2);
+    await tab.moveTo(dealt.D.place);
+    await tab.up();
+    await tab.roll(1);
+    await tab.click("How to play");
+    await tab.roll(1);
+    assert.deepEqual(turns(dealt, await tab.panels()), { D: 45 });
+  },
 });

@@ -2,6 +2,7 @@ import widgets/dialog
 import widgets/tooltips
 import ./state/commands
 import ./state/sound { Speaker, Tones }
+import ./state/wheel
 import ./views/board_view { BoardView }
 import ./views/briefing_view { BriefingView, ShiftPicker }
 import ./views/calls_view { CallsView, Earpiece }
@@ -13,7 +14,12 @@ import ./views/tools_view { PanelPicker, ToolsView }
 with Speaker = Tones {}
 
 view Page() {
-  <main class="exchange dark" on.keydown={commands.press_key(event)}>
+  <main
+    class="exchange dark"
+    on.keydown={commands.press_key(event)}
+    on.wheel={wheel.roll(event)}
+    on.pointermove={wheel.follow_mouse(event)}
+  >
     <div class="desk">
       <header class="masthead">
         <h1><span>"Uncross "</span>"the Switchboard"</h1>

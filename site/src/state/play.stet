@@ -9,7 +9,8 @@ import ../rules/geometry { Point }
 import ../rules/gesture { Clicks, Drag, Grip, Pointer, Tap }
 import ../rules/logbook { Logbook }
 import ../rules/moves { Move, Piece }
-import ../rules/scene
+import ../rules/scene { Spot }
+import ../rules/selection { Selection }
 import ../rules/tangles
 import ./glide
 import ./listening
@@ -22,7 +23,8 @@ pub var job = @saved.value.current
 pub var game = resume(@job, @saved.value)
 
 // A newcomer finds a panel already picked, so that its ring and the buttons are there to be seen.
-pub var selected: Piece? = if @saved.found is none { Piece.panel(1) } else { none }
+var picked = Selection(if @saved.found is none { Piece.panel(1) } else { none })
+pub live selected = @picked.piece
 pub var drag: Drag? = none
 
 // The advice on flips opens with an offer, and outlasts it.
@@ -115,7 +117,7 @@ pub fn open(job: Job) {
 fn load(job: Job) {
   glide.finish()
   listening.forget()
-  if job != @job { @selected = none }
+  if job != @job { @picked.pick(none) }
   (@job, @game, @drag, @unpaired_tap) = (job, resume(job, @logbook), none, none)
   (@announced, @is_advising) = (@found, false)
 }
@@ -158,14 +160,15 @@ pub fn start_over() {
 
 // A fresh game has nothing picked or held, and no advice.
 fn clear_desk() {
-  (@selected, @drag, @unpaired_tap, @is_advising) = (none, none, none, false)
+  @picked.pick(none)
+  (@drag, @unpaired_tap, @is_advising) = (none, none, false)
 }
 
 pub fn select(piece: Piece?) {
-  if @drag is none { @selected = piece }
+  if @drag is none { @picked.pick(piece) }
 }
 
-pub fn grip_at(point: Point) -> Grip? { gesture.grip_at(point, @shown, @hanging, @selected) }
+fn grip_at(point: Point) -> Grip? { gesture.grip_at(point, @shown, @hanging, @selected) }
 
 // A second finger is ignored for as long as the first is holding something.
 pub fn press(pointer: Pointer) {
@@ -174,7 +177,7 @@ pub fn press(pointer: Pointer) {
   cancel_drag(pointer.id)
   if @drag is not none { return }
   grip = grip_at(pointer.point)
-  @selected = grip.map(it => it.piece())
+  @picked.pick(grip.map(it => it.piece()))
   @drag = grip.map(it => Drag(pointer, it, @game.board, tap_before))
 }
 
@@ -215,7 +218,7 @@ pub fn let_go() {
   } else if @is_advising {
     close_hint()
   } else {
-    @selected = none
+    @picked.pick(none)
   }
 }
 
@@ -226,6 +229,17 @@ pub fn nudge(move: Move) {
   piece = @selected else return
   change(it => it.nudge(piece, move))
 }
+
+// Turns the piece that this roll of the wheel began on, or returns false if it began on none.
+// `point` is none off the board. During a drag, a roll anywhere on it takes the piece that's held.
+pub fn roll(pixel: Spot, point: Point?, degrees: Int) -> Bool {
+  grip = if point is some(place) { @drag?.grip else grip_at(place) } else { none }
+  piece = @picked.notch(pixel, grip.map(it => it.piece())) else return false
+  change(it => it.nudge(piece, :turn(degrees)))
+  true
+}
+
+pub fn follow_mouse(pixel: Spot) { @picked.follow(pixel) }
 
 pub fn undo() { change_smoothly(it => it.undo()) }
 

@@ -1,7 +1,6 @@
 // The switchboard itself.
 import ../rules/geometry { Point }
 import ../rules/gesture { Pointer }
-import ../rules/moves
 import ../rules/panel { board_size }
 import ../rules/scene { Spot }
 import ../state/glide
@@ -28,7 +27,6 @@ pub view BoardView() {
       on.pointercancel={play.cancel_drag(event.id)}
       on.lostpointercapture={play.cancel_drag(event.id)}
       on.dblclick={play.double_click(point_of(event))}
-      on.wheel={turn_by_wheel(event)}
     >
       <Paints/>
       for i, cluster in play.hanging key i {
@@ -73,19 +71,6 @@ fn pointer_of(event: PointerEvent) -> Pointer {
 fn point_of(event: PointerEvent) -> Point {
   scale = F64(board_size) / event.width
   Point.nearest(event.x * scale, event.y * scale)
-}
-
-// A notch of a mouse's wheel is one step, and a trackpad's small amounts turn a degree at a time.
-// Away from the pieces, the wheel scrolls the page as usual.
-fn turn_by_wheel(event: PointerEvent) {
-  if event.ctrl or event.dy == 0.0 { return }
-  if play.drag is none {
-    play.select((play.grip_at(point_of(event)) else return).piece())
-  }
-
-  event.prevent_default()
-  degrees = (event.dy.abs() / 4.0).ceil().to_int_clamped(1, moves.turn_step)
-  play.nudge(:turn(if event.dy > 0.0 { degrees } else { -degrees }))
 }
 
 fn cluster_number(panel: Size) -> Size {

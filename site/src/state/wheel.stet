@@ -1,0 +1,34 @@
+// The mouse's wheel. The whole page listens, since a roll can begin off the board, or stray off it.
+import page
+import ../rules/geometry { Point }
+import ../rules/moves { turn_step }
+import ../rules/panel { board_size }
+import ../rules/scene { Spot }
+import ./play
+
+// A notch of a mouse's wheel is one step, and a trackpad's small amounts turn a degree at a time.
+// A roll that begins away from the pieces scrolls the page as usual.
+pub fn roll(event: PointerEvent) {
+  if event.ctrl or event.dy == 0.0 or page.exists("dialog[open]") { return }
+  size = (event.dy.abs() / 4.0).ceil().to_int_clamped(1, turn_step)
+  degrees = if event.dy > 0.0 { size } else { -size }
+  if play.roll(pixel_of(event), point_of(event), degrees) { event.prevent_default() }
+}
+
+pub fn follow_mouse(event: PointerEvent) {
+  if not event.touch { play.follow_mouse(pixel_of(event)) }
+}
+
+// A browser gives the wheel's place in whole pixels, but a move's in fractions.
+fn pixel_of(event: PointerEvent) -> Spot {
+  Spot { x: event.client_x.floor(), y: event.client_y.floor() }
+}
+
+// This is none off the board.
+fn point_of(event: PointerEvent) -> Point? {
+  board = try page.rect("#board")
+  (x, y) = (event.client_x - board.x, event.client_y - board.y)
+  if not (0.0 <= x <= board.width and 0.0 <= y <= board.height) { return none }
+  scale = F64(board_size) / board.width
+  Point.nearest(x * scale, y * scale)
+}
