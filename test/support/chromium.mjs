@@ -46,6 +46,15 @@ function connect(browser) {
   });
 }
 
+// This runs in the page, so that overtime deals the same board every time.
+function repeatRandomNumbers() {
+  let seed = 1;
+  crypto.getRandomValues = (numbers) => {
+    for (const i of numbers.keys()) numbers[i] = seed = seed * 48271 % 2147483647;
+    return numbers;
+  };
+}
+
 class Tab {
   constructor(send) { this.send = send; }
 
@@ -148,6 +157,8 @@ export async function runChecks(checks) {
     const { sessionId } = await send("Target.attachToTarget", { targetId, flatten: true });
     const tab = new Tab((method, params) => send(method, params, sessionId));
     await tab.send("Emulation.setDeviceMetricsOverride", { width, height, deviceScaleFactor: 1, mobile: false });
+    await tab.send("Page.enable");
+    await tab.send("Page.addScriptToEvaluateOnNewDocument", { source: `(${repeatRandomNumbers})()` });
     await tab.send("Page.navigate", { url: `http://127.0.0.1:${server.address().port}/` });
     await tab.click(shift);
     return tab;
