@@ -7,6 +7,9 @@
   --brass: #e8c46f;
   --tangle: #f5432b;
   background: #17110d;
+
+  /* A scroll bar that came and went with the page's height would shift the board. */
+  scrollbar-gutter: stable;
 }
 
 body { background: radial-gradient(ellipse at 50% 0, #382619, #17110d 75%) no-repeat }
@@ -27,7 +30,9 @@ body { background: radial-gradient(ellipse at 50% 0, #382619, #17110d 75%) no-re
 
 h2 { font-family: var(--font-heading) }
 
-.desk { display: flex; flex-direction: column; gap: 1.2rem }
+/* The board is centered along with the desk, so the desk's height mustn't follow what's on it. In a
+   window that's too short, its contents run on down the page. */
+.desk { display: flex; flex-direction: column; gap: 1.2rem; min-height: min(40rem, 100dvh - 2rem); contain: size }
 .guidance { display: grid; gap: 0.75rem }
 .extras { margin-top: auto }
 .stage { display: flex; flex-direction: column; gap: 0.75rem }
