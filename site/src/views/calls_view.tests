@@ -1,5 +1,5 @@
 import test_tabs { becomes_true, css, open_tab }
-import ../inspector { effort, focus_panel }
+import ../inspector { effort, focus_panel, follow_hint }
 
 with test_tabs
 
@@ -40,4 +40,22 @@ test "the down arrow scrolls the list of calls, and leaves the last panel where 
   tab.press("down")
   expect effort(tab) == "0 moves"
   expect becomes_true(5s, () => tab.bounding_box(css("#call-0")).y < top)
+}
+
+test "beside the board, the list scrolls inside its own box to show each call that comes clear" {
+  set_time_limit(120s)
+  tab = open_tab("/")
+  tab.set_reduced_motion(true)
+  tab.resize(1280, 600)
+  tab.click("4 am")
+  var tops = Set<Text>()
+  while tab.is_enabled("Hint") {
+    follow_hint(tab)
+    says = tab.texts(css(".earpiece .says")).first() else continue
+    (list, call) = (tab.bounding_box("Chatter"), tab.bounding_box(css(".calls li", showing: says)))
+    expect list.y - 1.0 <= call.y and call.y + call.height <= list.y + list.height + 1.0
+    tops.add((list.y - tab.bounding_box(css("#call-0")).y).to_fixed(0))
+  }
+
+  expect tops.size >= 3
 }

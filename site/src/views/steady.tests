@@ -35,3 +35,20 @@ test "on a tablet, neither a win nor a drag on a won board moves it" {
 
   expect center(tab, "A").0 > x and center(tab, "A").1 == y and effort(tab) == "4 moves, 3 hints"
 }
+
+test "in a short window, clearing calls and winning leave the page at its top" {
+  set_time_limit(120s)
+  tab = open_blank_tab()
+  tab.resize(1097, each(520, 380))
+  tab.visit("/")
+  for (shift, presses) in [("11 pm", 8), ("2 am", 6)] {
+    tab.click(shift)
+    opened = tab.bounding_box(css(board))
+    for _ in 0..presses {
+      tab.press("h")
+      expect tab.bounding_box(css("html")).y == 0.0 and tab.bounding_box(css(board)) == opened
+    }
+
+    expect tab.is_visible("All lines clear")
+  }
+}
