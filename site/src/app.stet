@@ -13,6 +13,9 @@ import ./views/tools_view { PanelPicker, ToolsView }
 
 with Speaker = Tones {}
 
+// Bringing something into view can scroll the page, so that's done only for the next shift's board.
+claim before Window.scroll_into_view(id) { id == "board" }
+
 view Page() {
   <main
     class="exchange dark"
