@@ -10,6 +10,9 @@
 
   /* A scroll bar that came and went with the page's height would shift the board. */
   scrollbar-gutter: stable;
+
+  /* Nor may the browser scroll to hold the briefing still as a hint comes and goes above it. */
+  overflow-anchor: none;
 }
 
 body { background: radial-gradient(ellipse at 50% 0, #382619, #17110d 75%) no-repeat }

@@ -9,12 +9,14 @@ import ./views/calls_view { CallsView, Earpiece }
 import ./views/help_view { DeskButtons }
 import ./views/hint_view { HintView }
 import ./views/meter_view { MeterView }
+import ./views/scroll_keeper { ScrollKeeper }
 import ./views/tools_view { PanelPicker, ToolsView }
 
 with Speaker = Tones {}
 
 // Bringing something into view can scroll the page, so that's done only for the next shift's board.
 claim before Window.scroll_into_view(id) { id == "board" }
+claim before Window.scroll(id, _, _) { id != "html" }
 
 view Page() {
   <main
@@ -42,6 +44,7 @@ view Page() {
       <HintView/>
       <div class="listening"><CallsView/></div>
     </div>
+    <ScrollKeeper/>
     <dialog.ConfirmDialog/>
     <tooltips.Tooltips/>
   </main>

@@ -71,6 +71,10 @@ class Tab {
     return this.run(async () => { for (let i = 0; i < 3; i++) await new Promise(requestAnimationFrame); });
   }
 
+  resize(width, height) {
+    return this.send("Emulation.setDeviceMetricsOverride", { width, height, deviceScaleFactor: 1, mobile: false });
+  }
+
   async click(label) {
     await this.run(async (label) => {
       const find = () => [...document.querySelectorAll("button")]
@@ -156,7 +160,7 @@ export async function runChecks(checks) {
     const { targetId } = await send("Target.createTarget", { url: "about:blank", ...context });
     const { sessionId } = await send("Target.attachToTarget", { targetId, flatten: true });
     const tab = new Tab((method, params) => send(method, params, sessionId));
-    await tab.send("Emulation.setDeviceMetricsOverride", { width, height, deviceScaleFactor: 1, mobile: false });
+    await tab.resize(width, height);
     await tab.send("Page.enable");
     await tab.send("Page.addScriptToEvaluateOnNewDocument", { source: `(${repeatRandomNumbers})()` });
     await tab.send("Page.navigate", { url: `http://127.0.0.1:${server.address().port}/` });

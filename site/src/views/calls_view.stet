@@ -1,4 +1,5 @@
 // The calls that are on the board, as the operator hears them.
+import page
 import ../rules/names
 import ../state/listening
 import ../state/play
@@ -6,13 +7,14 @@ import ../state/play
 pub view CallsView() {
   live clear = play.heard.count(heard => heard is :clear(_))
 
-  // Beside the board, the list scrolls to a call as it clears. Under the board, that would scroll
-  // the whole page, so the earpiece shows the call instead.
+  // Beside the board, the list scrolls to a call as it clears. Under the board it has no box of
+  // its own to scroll in, so the earpiece shows the call instead.
   task follow_newest {
     restart on listening.newest
 
     cord = listening.newest else return
-    if Window.matches_media("(min-width: 1021px)") { Window.scroll_into_view("call-{cord}") }
+    await next_draw()
+    scroll_list_to(cord)
   }
 
   <section class="calls" aria-label="Calls">
@@ -21,6 +23,7 @@ pub view CallsView() {
       <p id="clear-count">"{@clear} of {play.heard.size} clear"</p>
     </header>
     <ol
+      id="chatter"
       key={play.job}
       tabindex="0"
       aria-label="Chatter"
@@ -34,6 +37,16 @@ pub view CallsView() {
       }
     </ol>
   </section>
+}
+
+// Scrolls the list, and nothing round it, only as far as it takes to show the call.
+fn scroll_list_to(cord: Size) {
+  list = page.rect("#chatter") else return
+  first = page.rect("#call-0") else return
+  call = page.rect("#call-{cord}") else return
+  top = call.y - first.y
+  scrolled = min(max(list.y - first.y, top + call.height - list.height), top)
+  Window.scroll("chatter", 0, scrolled.round().to_int() else panic("a place is a finite number"))
 }
 
 // In the list, the arrows scroll, and don't slide the panel that's picked.

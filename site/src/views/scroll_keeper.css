@@ -1,0 +1,1 @@
+div { position: absolute; inset: 0 0 auto; z-index: -1 }
