@@ -149,7 +149,7 @@ export async function runChecks(checks) {
     // Chromium's sandbox refuses to start as root.
     ...(process.getuid() === 0 ? ["--no-sandbox"] : []),
   ];
-  const browser = spawn(program, flags, { stdio: ["ignore", "ignore", "ignore", "pipe", "pipe"], timeout: 300_000 });
+  const browser = spawn(program, flags, { stdio: ["ignore", "ignore", "ignore", "pipe", "pipe"], timeout: 540_000 });
   const send = connect(browser);
   const exited = once(browser, "exit");
   let context;

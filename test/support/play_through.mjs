@@ -9,11 +9,14 @@ async function handhold(tab) {
   return 0 < top && top < await tab.run(() => innerHeight) ? [x, y] : null;
 }
 
-// Before each step, `scroll` runs in the page, to put it where the player would have it.
-export async function playThrough(tab, name, scroll = () => {}) {
+// Before each step, any `scroll` runs in the page, to put it where the player would have it.
+export async function playThrough(tab, name, scroll) {
   async function step(label, act) {
-    await tab.run(scroll);
-    await tab.settle();
+    if (scroll) {
+      await tab.run(scroll);
+      await tab.settle();
+    }
+
     const before = await tab.boardBox();
     await act(async () => assert.deepEqual([name, label, await tab.boardBox()], [name, label, before]));
   }
