@@ -15,6 +15,11 @@
   overflow-anchor: none;
 }
 
+/* In a window this large the page never scrolls, so the board can have that room. */
+@media (min-width: 1021px) and (min-height: 46rem) {
+  :root { scrollbar-gutter: auto }
+}
+
 body { background: radial-gradient(ellipse at 50% 0, #382619, #17110d 75%) no-repeat }
 
 /* On a wide screen the board is as large as the window allows, with a column on each side. */

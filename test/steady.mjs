@@ -6,7 +6,8 @@ import { playThrough } from "./support/play_through.mjs";
 // In some of these, a win or a hint decides whether the page needs a scroll bar.
 const windows = [
   [320, 568], [390, 800], [600, 1500], [768, 1024], [844, 390], [1000, 700], [1000, 1600],
-  [1024, 650], [1024, 768], [1097, 520], [1133, 680], [1280, 585], [1366, 620], [1920, 1080],
+  [1021, 736], [1024, 650], [1024, 768], [1097, 520], [1133, 680], [1280, 585], [1366, 620],
+  [1920, 1080],
 ];
 
 await runChecks(Object.fromEntries(windows.map(([width, height]) => [
