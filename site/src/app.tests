@@ -1,5 +1,6 @@
 import test_tabs { css, open_tab, wait }
-import ./inspector { board, center, effort, expect_honest_figures, focus_panel, pull, wiring }
+import ./page_tests/inspector { board, center, effort, expect_honest_figures, wiring }
+import ./page_tests/player { focus_panel, pull }
 
 with test_tabs
 

@@ -1,8 +1,9 @@
 import test_tabs { BrowserTab, css, open_tab, wait }
-import ../inspector {
-  center, corners, effort, expect_honest_figures, focus_panel, follow_hint, has_turned, heading,
-  pull, shows_back, tangle_count, outlines,
+import ../page_tests/inspector {
+  center, corners, effort, expect_honest_figures, has_turned, heading, outlines, shows_back,
+  tangle_count,
 }
+import ../page_tests/player { focus_panel, follow_hint, pull }
 
 with test_tabs
 

@@ -1,5 +1,6 @@
 import test_tabs { open_tab, wait }
-import ../inspector { center, corners, focus_panel }
+import ../page_tests/inspector { center, corners }
+import ../page_tests/player { focus_panel }
 
 with test_tabs
 

@@ -1,5 +1,6 @@
 import test_tabs { BrowserTab, css, open_tab, wait }
-import ../inspector { board, center, pick, pull, win_by_hints }
+import ../page_tests/inspector { board, center }
+import ../page_tests/player { pick, pull, win_by_hints }
 
 shared type Ear { heard: List<Sound> = [] }
 

@@ -1,40 +1,12 @@
 // Starting over, and taking it back, as a player sees it.
-import test_tabs { BrowserTab, css, open_blank_tab, wait }
-import ../boards/shifts { Shift }
-import ../inspector {
-  effort, expect_honest_figures, focus_panel, has_turned, heading, outlines, shows_back,
-  tangle_count, Xy, advice, offer, win_by_hints,
+import test_tabs { css, wait }
+import ../page_tests/inspector {
+  advice, effort, expect_honest_figures, has_best, has_turned, heading, layout, offer, score,
+  shows_back,
 }
+import ../page_tests/player { flip, open_shift, press_on, win_by_hints, win_first_shift_by_hand }
 
 with test_tabs
-
-fn open_shift(shift: Str) -> BrowserTab {
-  tab = open_blank_tab()
-  tab.store(:local, "muted", "true")
-  tab.visit("/")
-  tab.set_frame_rate(4)
-  tab.click(shift)
-  tab
-}
-
-// Starting over drops the selection, even if a panel's button still has the focus.
-fn press_on(tab: BrowserTab, letter: Str, keys: [Str]) {
-  focus_panel(tab, letter)
-  tab.press("enter")
-  for key in keys { tab.press(key) }
-}
-
-fn flip(tab: BrowserTab, letters: [Str]) {
-  for letter in letters { press_on(tab, letter, ["f"]) }
-}
-
-// Where the panels are drawn, once they've stopped gliding.
-fn layout(tab: BrowserTab) -> List<List<Xy>> {
-  wait(1s)
-  outlines(tab)
-}
-
-fn score(tab: BrowserTab) -> Text { "{tangle_count(tab)} tangles, {effort(tab)}" }
 
 test "Start over doesn't ask, Undo goes back through it, and Redo starts over again" {
   tab = open_shift("11 pm")
@@ -159,14 +131,6 @@ test "an overtime board's Start over can be undone, but dealing another asks, an
   expect tab.is_disabled("Undo") and tab.is_disabled("Redo")
 }
 
-fn win_first_shift_by_hand(tab: BrowserTab) {
-  puzzle = Shift.ten_oclock.deal()
-  for i, letter in ["A", "B", "C", "D"] {
-    degrees = puzzle.solution.panels[i].pose.turn - puzzle.start.panels[i].pose.turn
-    press_on(tab, letter, List.filled(degrees.floor_mod(360) / 15, "e"))
-  }
-}
-
 test "undoing Start over gives back a win, with its calls and its lamp" {
   set_time_limit(120s)
   tab = open_shift("10 pm")
@@ -181,8 +145,6 @@ test "undoing Start over gives back a win, with its calls and its lamp" {
   expect tab.texts(css("#best")) == ["Your best is 4 moves, with no hints."]
   expect_honest_figures(tab)
 }
-
-fn has_best(tab: BrowserTab) -> Bool { tab.count(css("#best")) == 1 }
 
 test "a win by hints sets no best score when Undo or Redo brings it back" {
   tab = open_shift("10 pm")

@@ -1,8 +1,9 @@
 import test_tabs { BrowserTab, css, open_blank_tab, open_tab, wait }
-import ../inspector {
+import ../page_tests/inspector {
   board, center, cords, corners, crossing_spots, expect_honest_figures, has_turned, heading,
-  is_close, middles, pick, pull, shows_back,
+  is_close, middles, shows_back,
 }
+import ../page_tests/player { pick, pull }
 
 with test_tabs
 

@@ -1,8 +1,9 @@
 import test_tabs { BrowserTab, css, open_tab, wait }
-import ../inspector {
-  center, corners, effort, expect_honest_figures, focus_panel, follow_hint, has_turned, heading,
-  is_close, pull, shows_back, tangle_count, win_by_hints,
+import ../page_tests/inspector {
+  center, corners, effort, expect_honest_figures, has_turned, heading, is_close, shows_back,
+  tangle_count,
 }
+import ../page_tests/player { focus_panel, follow_hint, pull, win_by_hints }
 
 with test_tabs
 

@@ -1,5 +1,6 @@
 import test_tabs { becomes_true, css, open_tab }
-import ../inspector { effort, focus_panel, follow_hint }
+import ../page_tests/inspector { effort }
+import ../page_tests/player { focus_panel, follow_hint }
 
 with test_tabs
 

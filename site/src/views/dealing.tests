@@ -1,17 +1,9 @@
 // When dealing a new overtime board asks first.
-import test_tabs { BrowserTab, css, open_blank_tab, wait }
-import ../inspector { effort, focus_panel, outlines, shows_back, win_by_hints }
+import test_tabs { BrowserTab, css, wait }
+import ../page_tests/inspector { effort, outlines, shows_back }
+import ../page_tests/player { focus_panel, open_shift, win_by_hints }
 
 with test_tabs
-
-fn open_overtime() -> BrowserTab {
-  tab = open_blank_tab()
-  tab.store(:local, "muted", "true")
-  tab.visit("/")
-  tab.set_frame_rate(4)
-  tab.click("Extra")
-  tab
-}
 
 fn expect_question(tab: BrowserTab, traffic: Str, answer: Str) {
   tab.click(traffic)
@@ -26,7 +18,7 @@ fn expect_no_question(tab: BrowserTab, traffic: Str) {
 }
 
 test "dealing asks while Undo or Redo could bring something back, and saying no keeps it" {
-  tab = open_overtime()
+  tab = open_shift("Extra")
   was_back = shows_back(tab, "A")
   focus_panel(tab, "A")
   for label in ["Flip", "Start over"] { tab.click(label) }
@@ -47,7 +39,7 @@ test "dealing asks while Undo or Redo could bring something back, and saying no 
 
 test "dealing doesn't ask on a fresh or a won board, but does on a win that was started over" {
   set_time_limit(120s)
-  tab = open_overtime()
+  tab = open_shift("Extra")
   expect_no_question(tab, "Quiet")
   win_by_hints(tab)
   expect_no_question(tab, "Quiet")
@@ -59,7 +51,7 @@ test "dealing doesn't ask on a fresh or a won board, but does on a win that was 
 }
 
 test "saying no, by the button or by Escape, leaves the offer, the selection and the save alone" {
-  tab = open_overtime()
+  tab = open_shift("Extra")
   focus_panel(tab, "A")
   for label in ["Flip", "Undo", "Hint"] { tab.click(label) }
   wait(1s)

@@ -1,5 +1,5 @@
 import test_tabs { css, open_tab, role }
-import ../inspector { effort }
+import ../page_tests/inspector { effort }
 
 with test_tabs
 

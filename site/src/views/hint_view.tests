@@ -1,24 +1,18 @@
 import json
-import test_tabs { BrowserTab, css, open_blank_tab, role, wait }
+import test_tabs { BrowserTab, css, open_blank_tab, wait }
 import ../boards/shifts { Shift }
 import ../rules/game { Standing }
 import ../rules/logbook { Logbook }
 import ../rules/panel { Pose }
-import ../inspector {
-  advice, center, is_close, read_points, win_by_hints, effort, expect_honest_figures, focus_panel,
-  offer, offered_outlines, outlines, pick, pull, shows_back, tangle_count,
+import ../page_tests/inspector {
+  advice, center, effort, expect_honest_figures, has_best, is_close, is_picked, offer,
+  offered_outlines, outlines, read_points, shows_back, tangle_count,
+}
+import ../page_tests/player {
+  flip, focus_panel, open_shift, pick, pull, win_by_hints, win_first_shift_by_hand,
 }
 
 with test_tabs
-
-fn open_shift(shift: Str) -> BrowserTab {
-  tab = open_blank_tab()
-  tab.store(:local, "muted", "true")
-  tab.visit("/")
-  tab.set_frame_rate(4)
-  tab.click(shift)
-  tab
-}
 
 fn offered_count(tab: BrowserTab) -> Int {
   words = offer(tab).split(' ').list()
@@ -32,8 +26,9 @@ fn has_offer(tab: BrowserTab) -> Bool {
   is_shown
 }
 
-// The panels that have a mark drawn round them.
+// The panels that have a mark drawn round them, once they've stopped gliding.
 fn marked(tab: BrowserTab) -> List<Text> {
+  wait(1s)
   tab.texts(css(".panel .letter")).sorted().filter(letter => {
     mark = "[data-advised={letter}] polygon"
     if tab.count(css(mark)) == 0 { return false }
@@ -171,29 +166,23 @@ test "the offer and the advice appear in a status that a screen reader already k
   expect tab.attribute("Take hint", "data-tip") == "Play the move that's outlined"
 }
 
-fn flip(tab: BrowserTab, letter: Str) {
-  focus_panel(tab, letter)
-  tab.press("f")
-  wait(1s)
-}
-
 test "the advice outlasts the offer, and follows every flip, undo and redo" {
   set_time_limit(120s)
   tab = open_shift("6 am")
   tab.press("h")
   expect_advice(tab, "3 panels, such as A, E and L")
-  flip(tab, "L")
+  flip(tab, ["L"])
   expect not has_offer(tab)
   expect_advice(tab, "2 panels, such as A and E")
-  flip(tab, "I")
+  flip(tab, ["I"])
   expect_advice(tab, "3 panels, such as A, E and I")
   tab.click("Undo")
   tab.click("Redo")
   expect_advice(tab, "3 panels, such as A, E and I")
   tab.click("Undo")
-  flip(tab, "A")
+  flip(tab, ["A"])
   expect_advice(tab, "1 panel, such as E")
-  flip(tab, "E")
+  flip(tab, ["E"])
   expect_advice(tab, none)
   expect effort(tab) == "3 moves, 1 hint"
 }
@@ -234,10 +223,6 @@ test "one turn from the mirror image of the dealer's layout, a hint wins and clo
   expect tangle_count(tab) == 4 and not has_advice(tab)
 }
 
-fn is_a_picked(tab: BrowserTab) -> Bool {
-  tab.count(css(`.ring[transform^="translate(592 1525)"]`)) == 1
-}
-
 test "a hint that's closed or reloaded away still counts, and the game sets no best score" {
   set_time_limit(120s)
   tab = open_shift("10 pm")
@@ -245,19 +230,13 @@ test "a hint that's closed or reloaded away still counts, and the game sets no b
   tab.press("h")
   expect has_offer(tab) and has_advice(tab)
   each(tab.press("escape"), tab.click("Close hint"))
-  expect not has_offer(tab) and not has_advice(tab) and is_a_picked(tab)
+  expect not has_offer(tab) and not has_advice(tab) and is_picked(tab, "A")
   tab.press("h")
   tab.reload()
   expect not has_offer(tab) and not has_advice(tab) and effort(tab) == "0 moves, 2 hints"
-  puzzle = Shift.ten_oclock.deal()
-  for i, letter in ["A", "B", "C", "D"] {
-    focus_panel(tab, letter)
-    degrees = puzzle.solution.panels[i].pose.turn - puzzle.start.panels[i].pose.turn
-    for _ in 0..degrees.floor_mod(360) / 15 { tab.press("e") }
-  }
-
+  win_first_shift_by_hand(tab)
   expect tab.is_visible("All lines clear") and effort(tab) == "4 moves, 2 hints"
-  expect tab.texts(css("nav .cleared")) == ["10 pm"] and tab.count(css("#best")) == 0
+  expect tab.texts(css("nav .cleared")) == ["10 pm"] and not has_best(tab)
 }
 
 test "Escape gives up a drag, then closes the hint, and then drops the selection" {
@@ -266,11 +245,12 @@ test "Escape gives up a drag, then closes the hint, and then drops the selection
   pull(tab, center(tab, "A"), (1000.0, 1000.0))
   tab.press("escape")
   tab.pointer_up()
-  expect has_advice(tab) and is_a_picked(tab)
+  wait(1s)
+  expect has_advice(tab) and is_picked(tab, "A") and center(tab, "A") == (592.0, 1525.0)
   tab.press("escape")
-  expect not has_advice(tab) and is_a_picked(tab)
+  expect not has_advice(tab) and is_picked(tab, "A")
   tab.press("escape")
-  expect not is_a_picked(tab)
+  expect not is_picked(tab, "A")
 
   // It needs no selection, and isn't used up by the button's tip.
   tab.click("Hint")
@@ -304,7 +284,7 @@ test "a move in another tab withdraws the offer, and the advice follows it" {
   first.press("h")
   wait(1s)
   expect outlines(first) == slid and has_offer(first) and effort(first) == "1 move, 2 hints"
-  flip(second, "B")
+  flip(second, ["B"])
   expect_advice(first, none)
   expect not has_advice(second)
 }
@@ -339,9 +319,8 @@ test "a win by hand sets no best score if a hint was shown in another tab" {
   (playing, peeking) = (open_laid_out(:ten_oclock, poses), open_shift("10 pm"))
   has_peeked = each(true, false)
   if has_peeked { peeking.press("h") }
-  flip(playing, "A")
-  expect playing.is_visible("All lines clear")
-    and playing.count(css("#best")) == Int(not has_peeked)
+  flip(playing, ["A"])
+  expect playing.is_visible("All lines clear") and has_best(playing) == not has_peeked
 }
 
 test "on a touch screen the board stays put, and is seen whole with the offer, advice and button" {

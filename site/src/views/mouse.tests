@@ -1,26 +1,19 @@
 // Clicks, drags and double clicks that run into each other.
-import test_tabs { BrowserTab, css, open_blank_tab, wait }
-import ../inspector {
-  Xy, board, center, effort, heading, is_close, outlines, pick, pull, report_double_click,
-  shows_back, tangle_count,
+import test_tabs { BrowserTab, css, wait }
+import ../page_tests/inspector {
+  board, center, effort, heading, is_close, outlines, shows_back, tangle_count,
 }
+import ../page_tests/player { open_shift, pick, pull, report_double_click }
 
 with test_tabs
-
-fn open_closing_time() -> BrowserTab {
-  tab = open_blank_tab()
-  tab.set_reduced_motion(true)
-  tab.visit("/")
-  tab.click("11 pm")
-  tab
-}
 
 fn backs(tab: BrowserTab) -> List<Bool> {
   ["A", "B", "C", "D", "E"].map(letter => shows_back(tab, letter))
 }
 
 test "a panel that's clicked and then dragged at once isn't flipped, but a double click flips it" {
-  tab = open_closing_time()
+  tab = open_shift("11 pm")
+  tab.set_reduced_motion(true)
   (dealt, were_back) = (outlines(tab), backs(tab))
   pick(tab, "A")
   wait(200ms)
@@ -38,7 +31,8 @@ test "a panel that's clicked and then dragged at once isn't flipped, but a doubl
 }
 
 test "a ring that's clicked and then dragged at once doesn't flip the panel that it's let go over" {
-  tab = open_closing_time()
+  tab = open_shift("11 pm")
+  tab.set_reduced_motion(true)
   (place, angle, were_back) = (center(tab, "A"), heading(tab, "A"), backs(tab))
   ring = (1332.0, 843.0)
   pick(tab, "A")
@@ -95,7 +89,8 @@ fn press_and_release(tab: BrowserTab, press: Press) {
 
 test "of any two presses that are reported as a double click, just two that stayed still flip" {
   set_time_limit(120s)
-  tab = open_closing_time()
+  tab = open_shift("11 pm")
+  tab.set_reduced_motion(true)
   first = each(Press.all)
   var expected = backs(tab)
   for second in Press.all {

@@ -1,6 +1,6 @@
 // The board keeps its place on the screen. test/steady.mjs tries many more windows.
-import test_tabs { BrowserTab, css, open_blank_tab, wait }
-import ../inspector { board, center, effort }
+import test_tabs { css, open_blank_tab, wait }
+import ../page_tests/inspector { board, center, effort }
 
 with test_tabs
 

@@ -1,9 +1,8 @@
 // The board on a touch screen.
 import random
 import test_tabs { BrowserTab, css, open_blank_tab, wait }
-import ../inspector {
-  Xy, board, center, cords, effort, is_close, pick, pull, report_double_click, shows_back,
-}
+import ../page_tests/inspector { Xy, board, center, cords, effort, is_close, is_picked, shows_back }
+import ../page_tests/player { pick, pull, report_double_click }
 
 with test_tabs
 
@@ -28,11 +27,6 @@ fn touch(tab: BrowserTab, at: Xy, path: [Xy]) {
   }
 
   tab.finger_up()
-}
-
-fn is_picked(tab: BrowserTab, letter: Str) -> Bool {
-  (x, y) = center(tab, letter)
-  tab.count(css(".ring[transform^=\"translate({x.to_fixed(0)} {y.to_fixed(0)})\"]")) == 1
 }
 
 test "on a phone, a finger that wobbles picks a panel and doesn't move it" {

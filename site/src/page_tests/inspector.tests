@@ -97,24 +97,6 @@ pub fn expect_honest_figures(tab: BrowserTab) {
 
 pub const board = "#board"
 
-// Presses at one point of the board and moves to another, without letting go.
-pub fn pull(tab: BrowserTab, from: Xy, to: Xy) {
-  tab.point_at(css(board), from.0, from.1)
-  tab.pointer_down()
-  tab.point_at(css(board), to.0, to.1)
-}
-
-pub fn pick(tab: BrowserTab, letter: Str) {
-  pull(tab, center(tab, letter), center(tab, letter))
-  tab.pointer_up()
-}
-
-// Browsers do this after two quick presses, each by its own rules, even if one was a drag or a tap.
-// The test browser does it only for `double_click`.
-pub fn report_double_click(tab: BrowserTab, letter: Str) {
-  tab.fire_event(css("[data-panel={letter}]"), "dblclick")
-}
-
 // A pixel is about three of the board's units.
 pub fn is_close(a: Xy, b: Xy) -> Bool { (a.0 - b.0).hypot(a.1 - b.1) < 7.0 }
 
@@ -128,25 +110,10 @@ pub fn has_turned(tab: BrowserTab, letter: Str, from: F64, by: F64) -> Bool {
   (heading(tab, letter) - from - by + 180.0).floor_mod(360.0).is_near(180.0, 2.0)
 }
 
-// Selects a panel as someone with a keyboard would.
-pub fn focus_panel(tab: BrowserTab, letter: Str) {
-  tab.focus(css("[aria-label=Panels] button", showing: "Panel {letter},"))
-}
-
 pub fn effort(tab: BrowserTab) -> Text { tab.texts(css("#effort")).join("") }
 
 pub fn tangle_count(tab: BrowserTab) -> Int {
   tab.texts(css("#tangle-count strong"))[0].to_int() else panic("the count isn't a number")
-}
-
-pub fn follow_hint(tab: BrowserTab) {
-  tab.click("Hint")
-  tab.click("Take hint")
-}
-
-pub fn win_by_hints(tab: BrowserTab) {
-  while tab.is_enabled("Hint") { follow_hint(tab) }
-  wait(1s)
 }
 
 // Where each pair of drawn cords crosses, in the order that the page marks them.
@@ -192,3 +159,18 @@ pub fn wiring(tab: BrowserTab) -> Text {
     .map(ends => ends.flat_map(end => sockets.filter(it => it.0 == end).map(it => it.1)).join("-"))
     .join(" ")
 }
+
+pub fn is_picked(tab: BrowserTab, letter: Str) -> Bool {
+  (x, y) = center(tab, letter)
+  tab.count(css(".ring[transform^=\"translate({x.to_fixed(0)} {y.to_fixed(0)})\"]")) == 1
+}
+
+// Where the panels are drawn, once they've stopped gliding.
+pub fn layout(tab: BrowserTab) -> List<List<Xy>> {
+  wait(1s)
+  outlines(tab)
+}
+
+pub fn score(tab: BrowserTab) -> Text { "{tangle_count(tab)} tangles, {effort(tab)}" }
+
+pub fn has_best(tab: BrowserTab) -> Bool { tab.count(css("#best")) == 1 }

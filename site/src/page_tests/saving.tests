@@ -1,17 +1,9 @@
 import random
 import test_tabs { BrowserTab, css, open_blank_tab, open_tab, wait }
-import ../inspector { center, corners, effort, focus_panel, pull, tangle_count, win_by_hints }
+import ./inspector { center, corners, effort, has_best, tangle_count }
+import ./player { flip, focus_panel, open_shift, pull, win_by_hints }
 
 with test_tabs
-
-// Without sound, a test doesn't need Chromium.
-fn open_quiet_tab() -> BrowserTab {
-  tab = open_blank_tab()
-  tab.store(:local, "muted", "true")
-  tab.visit("/")
-  tab.set_frame_rate(4)
-  tab
-}
 
 test "each board is as it was left, after a visit to another one and after a reload" {
   tab = open_tab("/")
@@ -43,7 +35,7 @@ test "a cleared shift's lamp stays lit after starting over, and hints set no rec
   tab.click("Start over")
   tab.reload()
   expect tab.texts(css("nav .cleared")) == ["10 pm"] and tangle_count(tab) == 8
-  expect tab.count(css("#best")) == 0
+  expect not has_best(tab)
 }
 
 test "two tabs on different shifts keep each other's work" {
@@ -59,16 +51,14 @@ test "two tabs on different shifts keep each other's work" {
 }
 
 test "a move in a tab that was left open adds to the moves made in another" {
-  (left_open, other) = (open_quiet_tab(), open_quiet_tab())
+  (left_open, other) = (open_shift("10 pm"), open_shift("10 pm"))
   for key in ["e", "f", "left"] { other.press(key) }
   left_open.press("q")
   expect effort(open_tab("/")) == "4 moves"
 }
 
 test "a tab that was left on an old overtime board doesn't throw away the new one" {
-  left_open = open_quiet_tab()
-  left_open.click("Extra")
-  other = open_quiet_tab()
+  (left_open, other) = (open_shift("Extra"), open_shift("Extra"))
   other.click("Frantic")
   for tab in [other, other, left_open, left_open] { tab.press("h") }
   later = open_tab("/")
@@ -81,15 +71,13 @@ fn is_on_overtime(tab: BrowserTab) -> Bool { tab.count(css(".dealer")) == 1 }
 
 test "whichever tab a move is made in, it's kept until its board is given up" {
   set_time_limit(180s)
-  tabs = [open_quiet_tab(), open_quiet_tab()]
+  tabs = [open_shift("10 pm"), open_shift("10 pm")]
   var rng = random.new(1), shift_moves = 0, overtime_moves = 0
   for _ in 0..120 {
     tab = tabs[rng.below(2)]
     match Errand.all[rng.below(Errand.all.size)] {
       :flip => {
-        // A new board has nothing picked, even if a panel's button still has the focus.
-        focus_panel(tab, "A")
-        for key in ["enter", "f"] { tab.press(key) }
+        flip(tab, ["A"])
         if is_on_overtime(tab) { overtime_moves += 1 } else { shift_moves += 1 }
       }
       :visit_shift => tab.click("10 pm")
@@ -111,7 +99,7 @@ test "whichever tab a move is made in, it's kept until its board is given up" {
 }
 
 test "a tab that was frozen catches up when it's shown again" {
-  tab = open_quiet_tab()
+  tab = open_shift("10 pm")
   tab.press("f")
   flipped = tab.stored(:local, "logbook")
   tab.click("Undo")
@@ -122,7 +110,7 @@ test "a tab that was frozen catches up when it's shown again" {
 }
 
 test "another tab costs this one its undo history only by moving on the same board" {
-  (tab, other) = (open_quiet_tab(), open_quiet_tab())
+  (tab, other) = (open_shift("10 pm"), open_shift("10 pm"))
   tab.press("f")
   other.click("11 pm")
   other.press("h")
@@ -135,7 +123,7 @@ test "another tab costs this one its undo history only by moving on the same boa
 }
 
 test "moves that couldn't be saved outlast another tab's save" {
-  (tab, other) = (open_quiet_tab(), open_quiet_tab())
+  (tab, other) = (open_shift("10 pm"), open_shift("10 pm"))
   tab.press("f")
   tab.set_storage_full(true)
   tab.press("f")
@@ -208,7 +196,7 @@ test "a flip in the middle of a drag wins nothing if the panel is dropped in a t
   tab = flip_while_dragging()
   tab.pointer_up()
   expect tangle_count(tab) > 0 and effort(tab) == "6 moves"
-  expect tab.count(css("nav .cleared")) == 0 and tab.count(css("#best")) == 0
+  expect tab.count(css("nav .cleared")) == 0 and not has_best(tab)
 }
 
 test "a flip in the middle of a drag wins once the drag is given up" {
