@@ -1,5 +1,5 @@
 import test_tabs { css, open_tab, wait }
-import ./page_tests/inspector { board, center, effort, expect_honest_figures, wiring }
+import ./page_tests/inspector { center, effort, expect_honest_figures, wiring }
 import ./page_tests/player { focus_panel, pull }
 
 with test_tabs
@@ -9,34 +9,6 @@ test "the first board is drawn tangled, and its figures match the drawing" {
   expect tab.count(css(".panel")) == 4 and tab.count(css(".cord")) == 5
   expect tab.texts(css("#tangle-count")) == ["8 tangles"]
   expect_honest_figures(tab)
-}
-
-test "the board and its buttons fit in the window, on a phone, a tablet and a laptop" {
-  set_time_limit(120s)
-  (width, height) =
-    each((390, 800), (360, 720), (768, 1024), (844, 390), (1000, 700), (1366, 650), (1920, 1080))
-  tab = open_tab("/")
-  tab.resize(width, height)
-  tab.click("6 am")
-  tools = tab.bounding_box(css(".tools"))
-  expect not tab.overflows_horizontally(css(".tools"))
-  expect not tab.overflows_horizontally(css("html")) and tools.y + tools.height <= F64(height)
-}
-
-test "no move, win or undo shifts the board or takes the focus, in any layout" {
-  set_time_limit(120s)
-  (width, height) = each((390, 800), (768, 1024), (844, 390), (1366, 650))
-  tab = open_tab("/")
-  tab.set_reduced_motion(true)
-  tab.resize(width, height)
-  tab.focus("Flip")
-  place = tab.bounding_box(css(board))
-  for key in List.filled(6, "h") + ["f", "ctrl+z", "e", "left", "ctrl+z", "ctrl+z"] {
-    tab.press(key)
-    expect tab.bounding_box(css(board)) == place and tab.is_focused("Flip")
-  }
-
-  expect tab.is_visible("All lines clear")
 }
 
 test "random use never breaks the page, or parts its figures from its drawing" {

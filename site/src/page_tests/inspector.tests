@@ -174,3 +174,17 @@ pub fn layout(tab: BrowserTab) -> List<List<Xy>> {
 pub fn score(tab: BrowserTab) -> Text { "{tangle_count(tab)} tangles, {effort(tab)}" }
 
 pub fn has_best(tab: BrowserTab) -> Bool { tab.count(css("#best")) == 1 }
+
+pub fn has_offer(tab: BrowserTab) -> Bool {
+  is_shown = tab.count(css("#offer")) == 1
+  expect tab.count(css(".offer")) == Int(is_shown)
+  expect tab.texts(css(".tool-hint")) == [if is_shown { "Take hint" } else { "Hint" }]
+  is_shown
+}
+
+pub fn has_advice(tab: BrowserTab) -> Bool {
+  is_shown = tab.count(css("#advice")) == 1
+  expect tab.is_visible("Close hint") == is_shown
+  expect is_shown or tab.count(css(".flip-mark")) == 0
+  is_shown
+}

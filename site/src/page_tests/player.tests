@@ -1,7 +1,7 @@
 // What a player does, for the page tests to share. inspector.tests reads back what the page shows.
 import test_tabs { BrowserTab, css, open_blank_tab, wait }
 import ../boards/shifts { Shift }
-import ./inspector { Xy, board, center }
+import ./inspector { Xy, board, center, tangle_count }
 
 // Opens a tab on the board whose lamp has this label, such as "11 pm" or "Extra". It's muted, since
 // a test that makes a sound needs Chromium, and it has few frames, so that a wait is quick.
@@ -64,4 +64,16 @@ pub fn win_first_shift_by_hand(tab: BrowserTab) {
     degrees = puzzle.solution.panels[i].pose.turn - puzzle.start.panels[i].pose.turn
     press_on(tab, letter, List.filled(degrees.floor_mod(360) / 15, "e"))
   }
+}
+
+// Plays as a beginner would, by spinning a panel all the way round and stopping at its best angle.
+pub fn turn_to_best(tab: BrowserTab, letter: Str) {
+  focus_panel(tab, letter)
+  var counts = List<Int>()
+  for _ in 0..24 {
+    counts.push(tangle_count(tab))
+    tab.press("e")
+  }
+
+  while tangle_count(tab) != counts.min() { tab.press("e") }
 }

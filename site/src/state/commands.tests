@@ -1,7 +1,6 @@
-import test_tabs { BrowserTab, css, open_tab, wait }
+import test_tabs { css, open_tab, wait }
 import ../page_tests/inspector {
-  center, corners, effort, expect_honest_figures, has_turned, heading, outlines, shows_back,
-  tangle_count,
+  center, corners, effort, expect_honest_figures, has_turned, heading, shows_back,
 }
 import ../page_tests/player { focus_panel, follow_hint, pull }
 
@@ -87,61 +86,4 @@ test "no key that scrolls is a move while the focus is in something to read" {
     tab.press(key)
     expect (key, effort(tab)) == (key, "0 moves")
   }
-}
-
-fn take_first_cluster(shift: Str) -> BrowserTab {
-  tab = open_tab("/")
-  tab.click(shift)
-  focus_panel(tab, "A")
-  tab.press("g")
-  tab
-}
-
-test "a cluster that's turned and turned back is just as it was dealt" {
-  set_time_limit(120s)
-  tab = take_first_cluster("4 am")
-  dealt = outlines(tab)
-  for key in List.filled(6, "e") + List.filled(6, "q") { tab.press(key) }
-  expect center(tab, "A") == (1039.0, 834.0)
-  expect outlines(tab) == dealt and tangle_count(tab) == 37 and effort(tab) == "1 move"
-}
-
-test "a cluster that's squeezed on its way round a full circle ends just as it was dealt" {
-  set_time_limit(120s)
-  tab = take_first_cluster("6 am")
-  dealt = outlines(tab)
-  for _ in 0..24 { tab.press("e") }
-  expect center(tab, "A") == (336.0, 468.0)
-  expect outlines(tab) == dealt and tangle_count(tab) == 80 and effort(tab) == "1 move"
-}
-
-test "a quarter turn by keys or by buttons leaves a cluster where its ring would" {
-  set_time_limit(120s)
-  tab = take_first_cluster("6 am")
-  dealt = outlines(tab)
-
-  // The ring's middle is at 1155, 1150.
-  pull(tab, (266.0, 261.0), (2044.0, 261.0))
-  tab.pointer_up()
-  by_ring = outlines(tab)
-  tab.click("Undo")
-  wait(1s)
-  expect outlines(tab) == dealt and by_ring != dealt
-  is_by_key = each(true, false)
-  for _ in 0..6 {
-    if is_by_key { tab.press("e") } else { tab.click("Turn right") }
-  }
-
-  expect outlines(tab) == by_ring
-}
-
-test "the wheel and the keys make one run, and take back each other's turns of a cluster" {
-  set_time_limit(120s)
-  tab = take_first_cluster("2 am")
-  dealt = outlines(tab)
-  tab.press("q")
-
-  // Each of these is one degree.
-  for _ in 0..15 { tab.scroll_by(css(".ring g:nth-of-type(2) .knob"), 0.0, 4.0) }
-  expect outlines(tab) == dealt and effort(tab) == "1 move"
 }

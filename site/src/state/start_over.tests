@@ -118,19 +118,6 @@ test "another tab follows Start over, Undo and Redo, and its own move ends this 
   expect effort(first) == "1 move" and first.is_disabled("Undo")
 }
 
-test "an overtime board's Start over can be undone, but dealing another asks, and can't be" {
-  tab = open_shift("Extra")
-  flip(tab, ["A"])
-  flipped = layout(tab)
-  for label in ["Start over", "Undo"] { tab.click(label) }
-  expect layout(tab) == flipped and effort(tab) == "1 move"
-  tab.click("Busy")
-  expect tab.count(css("dialog[open]")) == 1 and tab.is_visible("Give up this board?")
-  tab.click("Yes, deal another")
-  expect tab.is_visible("Busy overtime") and effort(tab) == "0 moves"
-  expect tab.is_disabled("Undo") and tab.is_disabled("Redo")
-}
-
 test "undoing Start over gives back a win, with its calls and its lamp" {
   set_time_limit(120s)
   tab = open_shift("10 pm")

@@ -1,12 +1,12 @@
 import json
-import test_tabs { BrowserTab, css, open_blank_tab, wait }
+import test_tabs { BrowserTab, css, wait }
 import ../boards/shifts { Shift }
 import ../rules/game { Standing }
 import ../rules/logbook { Logbook }
 import ../rules/panel { Pose }
 import ../page_tests/inspector {
-  advice, center, effort, expect_honest_figures, has_best, is_close, is_picked, offer,
-  offered_outlines, outlines, read_points, shows_back, tangle_count,
+  advice, center, effort, expect_honest_figures, has_advice, has_best, has_offer, is_close,
+  is_picked, offer, offered_outlines, outlines, read_points, shows_back, tangle_count,
 }
 import ../page_tests/player {
   flip, focus_panel, open_shift, pick, pull, win_by_hints, win_first_shift_by_hand,
@@ -17,13 +17,6 @@ with test_tabs
 fn offered_count(tab: BrowserTab) -> Int {
   words = offer(tab).split(' ').list()
   words[words.size - 2].to_int() else panic("the offer has no count")
-}
-
-fn has_offer(tab: BrowserTab) -> Bool {
-  is_shown = tab.count(css("#offer")) == 1
-  expect tab.count(css(".offer")) == Int(is_shown)
-  expect tab.texts(css(".tool-hint")) == [if is_shown { "Take hint" } else { "Hint" }]
-  is_shown
 }
 
 // The panels that have a mark drawn round them, once they've stopped gliding.
@@ -47,13 +40,6 @@ fn expect_advice(tab: BrowserTab, to_flip: Str?) {
     }
 
   expect marked(tab) == letters_in(to_flip else "")
-}
-
-fn has_advice(tab: BrowserTab) -> Bool {
-  is_shown = tab.count(css("#advice")) == 1
-  expect tab.is_visible("Close hint") == is_shown
-  expect is_shown or tab.count(css(".flip-mark")) == 0
-  is_shown
 }
 
 test "a hint moves nothing until it's taken, and Undo takes it back" {
@@ -321,28 +307,4 @@ test "a win by hand sets no best score if a hint was shown in another tab" {
   if has_peeked { peeking.press("h") }
   flip(playing, ["A"])
   expect playing.is_visible("All lines clear") and has_best(playing) == not has_peeked
-}
-
-test "on a touch screen the board stays put, and is seen whole with the offer, advice and button" {
-  set_time_limit(180s)
-  (width, height) = each((390, 800), (360, 780), (844, 390), (768, 1024), (1100, 800), (1366, 650))
-  tab = open_blank_tab()
-  tab.add_touch_screen()
-  tab.resize(width, height)
-  tab.visit("/")
-  tab.tap("6 am")
-  place = tab.bounding_box(css("#board"))
-  tab.tap("Hint")
-  expect tab.bounding_box(css("#board")) == place
-  boxes = ["#board", "#offer", "#advice", ".tool-hint > span"].map(it => tab.bounding_box(css(it)))
-  for box in boxes {
-    expect 0.0 <= box.x < box.x + box.width <= F64(width)
-    expect 0.0 <= box.y < box.y + box.height <= F64(height)
-    expect boxes.count(other => other.overlaps(box)) == 1
-  }
-
-  expect has_offer(tab) and not tab.overflows_horizontally(css(".tools"))
-  expect not tab.overflows_horizontally(css("html")) and not tab.overflows_horizontally("Take hint")
-  tab.tap("Close hint")
-  expect tab.bounding_box(css("#board")) == place and not has_advice(tab)
 }

@@ -1,7 +1,7 @@
-// When dealing a new overtime board asks first.
-import test_tabs { BrowserTab, css, wait }
-import ../page_tests/inspector { effort, outlines, shows_back }
-import ../page_tests/player { focus_panel, open_shift, win_by_hints }
+// Dealing a new overtime board, and when it asks first.
+import test_tabs { BrowserTab, css, open_tab, wait }
+import ./inspector { corners, effort, expect_honest_figures, layout, outlines, shows_back }
+import ./player { flip, focus_panel, open_shift, win_by_hints }
 
 with test_tabs
 
@@ -60,4 +60,37 @@ test "saying no, by the button or by Escape, leaves the offer, the selection and
   each(tab.click("Cancel"), tab.press("escape"))
   wait(1s)
   expect tab.screen() == shown and tab.stored(:local, "logbook") == saved
+}
+
+test "overtime deals new boards of three sizes, and asks before it throws work away" {
+  tab = open_tab("/")
+  tab.click("Extra")
+  first = corners(tab, "A")
+  tab.click("Quiet")
+  expect tab.count(css(".panel")) == 6 and corners(tab, "A") != first
+  tab.click("Busy")
+  expect tab.count(css(".panel")) == 8 and tab.is_visible("Busy overtime")
+  tab.click("Hint")
+  tab.click("Frantic")
+  tab.press("h")
+  tab.click("Cancel")
+  expect tab.is_visible("Busy overtime") and effort(tab) == "0 moves, 1 hint"
+  tab.click("Frantic")
+  expect tab.count(css(".panel")) == 8
+  tab.click("Yes, deal another")
+  expect tab.count(css(".panel")) == 12 and tab.count(css(".call")) == 18
+  expect_honest_figures(tab)
+}
+
+test "an overtime board's Start over can be undone, but dealing another asks, and can't be" {
+  tab = open_shift("Extra")
+  flip(tab, ["A"])
+  flipped = layout(tab)
+  for label in ["Start over", "Undo"] { tab.click(label) }
+  expect layout(tab) == flipped and effort(tab) == "1 move"
+  tab.click("Busy")
+  expect tab.count(css("dialog[open]")) == 1 and tab.is_visible("Give up this board?")
+  tab.click("Yes, deal another")
+  expect tab.is_visible("Busy overtime") and effort(tab) == "0 moves"
+  expect tab.is_disabled("Undo") and tab.is_disabled("Redo")
 }
