@@ -188,3 +188,34 @@ pub fn has_advice(tab: BrowserTab) -> Bool {
   expect is_shown or tab.count(css(".flip-mark")) == 0
   is_shown
 }
+
+pub fn letters_in(text: Str) -> List<Text> {
+  text.replace(",", "")
+    .split(' ')
+    .list()
+    .filter(word => word.size == 1 and word[0] is 'A'..='Z')
+    .map(word => copy word)
+}
+
+// The panels that have a mark drawn round them, once they've stopped gliding.
+fn marked(tab: BrowserTab) -> List<Text> {
+  wait(1s)
+  tab.texts(css(".panel .letter")).sorted().filter(letter => {
+    mark = "[data-advised={letter}] polygon"
+    if tab.count(css(mark)) == 0 { return false }
+    rim = read_points(tab, mark)
+    middle = (rim.sum(it => it.0) / F64(rim.size), rim.sum(it => it.1) / F64(rim.size))
+    is_close(middle, center(tab, letter))
+  })
+}
+
+pub fn expect_advice(tab: BrowserTab, to_flip: Str?) {
+  expect advice(tab)
+    == if to_flip is some(panels) {
+      "Sliding and turning can't clear this board. Flip at least {panels}."
+    } else {
+      "The order of the sockets forces no flip."
+    }
+
+  expect marked(tab) == letters_in(to_flip else "")
+}

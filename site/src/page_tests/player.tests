@@ -1,6 +1,10 @@
 // What a player does, for the page tests to share. inspector.tests reads back what the page shows.
+import json
 import test_tabs { BrowserTab, css, open_blank_tab, wait }
 import ../boards/shifts { Shift }
+import ../rules/game { Standing }
+import ../rules/logbook { Logbook }
+import ../rules/panel { Pose }
 import ./inspector { Xy, board, center, tangle_count }
 
 // Opens a tab on the board whose lamp has this label, such as "11 pm" or "Extra". It's muted, since
@@ -76,4 +80,14 @@ pub fn turn_to_best(tab: BrowserTab, letter: Str) {
   }
 
   while tangle_count(tab) != counts.min() { tab.press("e") }
+}
+
+// Opens a shift that was left with no moves or hints, but laid out like this.
+pub fn open_laid_out(shift: Shift, poses: [Pose]) -> BrowserTab {
+  var book = Logbook {}
+  book.write(:shift(shift), Standing { poses, move_count: 0, hint_count: 0 }, false)
+  tab = open_shift("10 pm")
+  tab.store(:local, "logbook", json.encode(book))
+  tab.reload()
+  tab
 }

@@ -17,7 +17,7 @@ fn flipped(board: Board, panels: [Size]) -> Board {
   after
 }
 
-test "the fresh shifts need the flips that the ticket gives" {
+test "of the fresh shifts, two need no flip, two need one, and two need three" {
   expect Shift.all.map(shift => letters(shift.deal().start)) == ["", "A", "B", "", "CFG", "AEL"]
 }
 

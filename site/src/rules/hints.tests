@@ -36,7 +36,7 @@ fn simple_changes(board: Board) -> List<Board> {
   changes
 }
 
-// Checks an offer against the ticket's rules, with none of the search's shortcuts.
+// Checks an offer against the rules in README.md, with none of the search's shortcuts.
 fn expect_fair(offer: Offer) {
   (before, after) = (offer.before, offer.after)
   expect tangles.find(after).size == offer.tangles_left < tangles.find(before).size

@@ -1,6 +1,7 @@
-import test_tabs { open_tab, wait }
-import ../page_tests/inspector { center, corners }
-import ../page_tests/player { focus_panel }
+// The animation that follows a jump.
+import test_tabs { css, open_tab, wait }
+import ./inspector { center, corners, expect_honest_figures }
+import ./player { focus_panel }
 
 with test_tabs
 
@@ -23,4 +24,14 @@ test "with reduced motion, a flip is over at once" {
   focus_panel(tab, "B")
   tab.press("f")
   expect corners(tab, "B") == start.map(corner => (2.0 * middle - corner.0, corner.1))
+}
+
+test "the shift can be changed in the middle of a flip" {
+  tab = open_tab("/")
+  focus_panel(tab, "A")
+  tab.press("f")
+  wait(100ms)
+  tab.click("6 am")
+  expect tab.count(css(".panel")) == 12
+  expect_honest_figures(tab)
 }

@@ -1,10 +1,12 @@
 // Starting over, and taking it back, as a player sees it.
-import test_tabs { css, wait }
-import ../page_tests/inspector {
-  advice, effort, expect_honest_figures, has_best, has_turned, heading, layout, offer, score,
-  shows_back,
+import test_tabs { css, open_tab, wait }
+import ./inspector {
+  advice, corners, effort, expect_honest_figures, has_best, has_turned, heading, layout, offer,
+  score, shows_back,
 }
-import ../page_tests/player { flip, open_shift, press_on, win_by_hints, win_first_shift_by_hand }
+import ./player {
+  flip, focus_panel, follow_hint, open_shift, press_on, win_by_hints, win_first_shift_by_hand,
+}
 
 with test_tabs
 
@@ -104,20 +106,6 @@ test "the game that Undo or Redo leaves is saved, but the history isn't" {
   expect layout(tab) == dealt and effort(tab) == "0 moves" and tab.is_disabled("Undo")
 }
 
-test "another tab follows Start over, Undo and Redo, and its own move ends this tab's history" {
-  (first, second) = (open_shift("11 pm"), open_shift("11 pm"))
-  dealt = layout(second)
-  flip(first, ["A", "B"])
-  first.click("Start over")
-  expect layout(second) == dealt and effort(second) == "0 moves"
-  first.click("Undo")
-  expect score(second) == "12 tangles, 2 moves" and second.is_disabled("Undo")
-  first.click("Redo")
-  expect layout(second) == dealt and effort(second) == "0 moves" and first.is_enabled("Undo")
-  flip(second, ["C"])
-  expect effort(first) == "1 move" and first.is_disabled("Undo")
-}
-
 test "undoing Start over gives back a win, with its calls and its lamp" {
   set_time_limit(120s)
   tab = open_shift("10 pm")
@@ -196,4 +184,18 @@ test "the advice follows Undo back to the layout that was put away" {
   expect advice(tab).ends_with("Flip at least 1 panel, such as A.")
   tab.click("Undo")
   expect advice(tab) == "The order of the sockets forces no flip." and offer(tab) == ""
+}
+
+test "starting over gives a fresh game, with no moves, no hints and nothing picked" {
+  tab = open_tab("/")
+  start = corners(tab, "A")
+  expect tab.is_disabled("Start over")
+  follow_hint(tab)
+  focus_panel(tab, "A")
+  tab.press("f")
+  expect effort(tab) == "2 moves, 1 hint"
+  tab.click("Start over")
+  wait(1s)
+  expect corners(tab, "A") == start and effort(tab) == "0 moves"
+  expect tab.is_disabled("Start over") and tab.is_disabled("Flip")
 }

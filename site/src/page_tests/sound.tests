@@ -1,6 +1,8 @@
+// Which sounds are played, and when.
 import test_tabs { BrowserTab, css, open_tab, wait }
-import ../page_tests/inspector { board, center }
-import ../page_tests/player { pick, pull, win_by_hints }
+import ../state/sound { Sound, Speaker }
+import ./inspector { board, center }
+import ./player { pick, pull, win_by_hints }
 
 shared type Ear { heard: List<Sound> = [] }
 
@@ -58,4 +60,12 @@ test "however a drag ends, nothing chimes before it does, and it rings just if t
 
   tab.pointer_up()
   expect rings() == 1 + Int(tab.is_visible("All lines clear"))
+}
+
+test "the sound stays off after a reload" {
+  tab = open_tab("/")
+  expect tab.attribute("Sound", "aria-pressed") == "true"
+  tab.click("Sound")
+  tab.reload()
+  expect tab.attribute("Sound", "aria-pressed") == "false"
 }

@@ -1,8 +1,8 @@
 // The board on a touch screen.
 import random
 import test_tabs { BrowserTab, css, open_blank_tab, wait }
-import ../page_tests/inspector { Xy, board, center, cords, effort, is_close, is_picked, shows_back }
-import ../page_tests/player { pick, pull, report_double_click }
+import ./inspector { Xy, board, center, cords, effort, is_close, is_picked, shows_back }
+import ./player { pick, pull, report_double_click }
 
 with test_tabs
 
@@ -201,4 +201,20 @@ test "a tap makes no pair with a click, or with a tap on another board" {
   tab.click("11 pm")
   tap(tab, center(tab, "A"))
   expect effort(tab) == "0 moves"
+}
+
+test "a second finger takes nothing, and an interrupted touch puts its panel back" {
+  tab = open_blank_tab()
+  tab.add_touch_screen()
+  tab.visit("/")
+  (a, b) = (center(tab, "A"), center(tab, "B"))
+  tab.finger_down(css(board), a.0, a.1)
+  tab.finger_move(css(board), 900.0, 1000.0)
+  tab.finger_down(css(board), b.0, b.1, finger: 2)
+  tab.finger_move(css(board), 1700.0, 900.0, finger: 2)
+  tab.finger_up(finger: 2)
+  expect is_close(center(tab, "A"), (900.0, 1000.0)) and center(tab, "B") == b
+  tab.cancel_touch()
+  wait(1s)
+  expect center(tab, "A") == a
 }

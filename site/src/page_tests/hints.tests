@@ -1,15 +1,12 @@
-import json
+// The offer and the advice. other_tabs.tests has how they follow another tab.
 import test_tabs { BrowserTab, css, wait }
 import ../boards/shifts { Shift }
-import ../rules/game { Standing }
-import ../rules/logbook { Logbook }
-import ../rules/panel { Pose }
-import ../page_tests/inspector {
-  advice, center, effort, expect_honest_figures, has_advice, has_best, has_offer, is_close,
-  is_picked, offer, offered_outlines, outlines, read_points, shows_back, tangle_count,
+import ./inspector {
+  center, effort, expect_advice, expect_honest_figures, has_advice, has_best, has_offer, is_picked,
+  letters_in, offer, offered_outlines, outlines, shows_back, tangle_count,
 }
-import ../page_tests/player {
-  flip, focus_panel, open_shift, pick, pull, win_by_hints, win_first_shift_by_hand,
+import ./player {
+  flip, focus_panel, open_laid_out, open_shift, pick, pull, win_by_hints, win_first_shift_by_hand,
 }
 
 with test_tabs
@@ -17,29 +14,6 @@ with test_tabs
 fn offered_count(tab: BrowserTab) -> Int {
   words = offer(tab).split(' ').list()
   words[words.size - 2].to_int() else panic("the offer has no count")
-}
-
-// The panels that have a mark drawn round them, once they've stopped gliding.
-fn marked(tab: BrowserTab) -> List<Text> {
-  wait(1s)
-  tab.texts(css(".panel .letter")).sorted().filter(letter => {
-    mark = "[data-advised={letter}] polygon"
-    if tab.count(css(mark)) == 0 { return false }
-    rim = read_points(tab, mark)
-    middle = (rim.sum(it => it.0) / F64(rim.size), rim.sum(it => it.1) / F64(rim.size))
-    is_close(middle, center(tab, letter))
-  })
-}
-
-fn expect_advice(tab: BrowserTab, to_flip: Str?) {
-  expect advice(tab)
-    == if to_flip is some(panels) {
-      "Sliding and turning can't clear this board. Flip at least {panels}."
-    } else {
-      "The order of the sockets forces no flip."
-    }
-
-  expect marked(tab) == letters_in(to_flip else "")
 }
 
 test "a hint moves nothing until it's taken, and Undo takes it back" {
@@ -59,14 +33,6 @@ test "a hint moves nothing until it's taken, and Undo takes it back" {
   tab.click("Undo")
   wait(1s)
   expect outlines(tab) == dealt and effort(tab) == "0 moves, 1 hint" and not has_offer(tab)
-}
-
-fn letters_in(text: Str) -> List<Text> {
-  text.replace(",", "")
-    .split(' ')
-    .list()
-    .filter(word => word.size == 1 and word[0] is 'A'..='Z')
-    .map(word => copy word)
 }
 
 test "every offer on the way to a win names and outlines just what taking it does" {
@@ -185,16 +151,6 @@ test "the early shifts need one flip or none" {
   expect_advice(tab, to_flip.map(it => it[..]))
 }
 
-// Opens a shift that was left with no moves or hints, but laid out like this.
-fn open_laid_out(shift: Shift, poses: [Pose]) -> BrowserTab {
-  var book = Logbook {}
-  book.write(:shift(shift), Standing { poses, move_count: 0, hint_count: 0 }, false)
-  tab = open_shift("10 pm")
-  tab.store(:local, "logbook", json.encode(book))
-  tab.reload()
-  tab
-}
-
 test "one turn from the mirror image of the dealer's layout, a hint wins and closes the advice" {
   var poses =
     Shift.first_light.deal().solution.poses().map(it => it.flipped().moved_to(2000 - it.x, it.y))
@@ -256,55 +212,4 @@ test "a drag that passes through a clear layout leaves the advice open" {
   expect tangle_count(tab) == 0 and has_advice(tab)
   tab.pointer_up()
   expect tab.is_visible("All lines clear") and not has_advice(tab)
-}
-
-test "a move in another tab withdraws the offer, and the advice follows it" {
-  set_time_limit(120s)
-  (first, second) = (open_shift("12 am"), open_shift("12 am"))
-  first.press("h")
-  focus_panel(second, "C")
-  second.press("left")
-  slid = outlines(second)
-  expect outlines(first) == slid and not has_offer(first)
-  expect_advice(first, "1 panel, such as B")
-  first.press("h")
-  wait(1s)
-  expect outlines(first) == slid and has_offer(first) and effort(first) == "1 move, 2 hints"
-  flip(second, ["B"])
-  expect_advice(first, none)
-  expect not has_advice(second)
-}
-
-test "a hint in another tab is counted here, and leaves this tab's offer to be taken" {
-  (first, second) = (open_shift("12 am"), open_shift("12 am"))
-  for tab in [first, second] { tab.press("h") }
-  expect has_offer(first) and offer(first) == offer(second) and effort(first) == "0 moves, 2 hints"
-  first.press("h")
-  expect effort(second) == "1 move, 2 hints" and not has_offer(second)
-}
-
-type Ending = started_over | won | dealt_again
-
-test "the hint closes when another tab starts the board over, wins it or deals another" {
-  set_time_limit(120s)
-  (first, second) = (open_shift("Extra"), open_shift("Extra"))
-  first.press("h")
-  expect has_offer(first) and has_advice(first)
-  match each(Ending.all) {
-    :started_over => second.click("Start over")
-    :won => win_by_hints(second)
-    :dealt_again => for label in ["Quiet", "Yes, deal another"] { second.click(label) }
-  }
-
-  expect not has_offer(first) and not has_advice(first)
-}
-
-test "a win by hand sets no best score if a hint was shown in another tab" {
-  var poses = Shift.ten_oclock.deal().solution.poses()
-  poses[0] = poses[0].flipped()
-  (playing, peeking) = (open_laid_out(:ten_oclock, poses), open_shift("10 pm"))
-  has_peeked = each(true, false)
-  if has_peeked { peeking.press("h") }
-  flip(playing, ["A"])
-  expect playing.is_visible("All lines clear") and has_best(playing) == not has_peeked
 }

@@ -1,8 +1,9 @@
+// Picking, sliding, turning and flipping one panel, and undoing it.
 import test_tabs { css, open_tab, wait }
-import ../page_tests/inspector {
-  center, corners, effort, expect_honest_figures, has_turned, heading, shows_back,
+import ./inspector {
+  board, center, corners, effort, expect_honest_figures, has_turned, heading, is_close, shows_back,
 }
-import ../page_tests/player { focus_panel, follow_hint, pull }
+import ./player { focus_panel, pick, pull }
 
 with test_tabs
 
@@ -64,26 +65,47 @@ test "a panel can be flipped in the middle of a drag" {
   expect center(tab, "A") == (200.0, 200.0) and shows_back(tab, "A") != was_back
 }
 
-test "hints clear the board, and a call can be read only once its cord is clear" {
+test "the count follows a panel while it's dragged, and the panel stays where it's dropped" {
   tab = open_tab("/")
-  expect not tab.has_text(css(".calls"), "kidnapped")
-  while tab.is_enabled("Hint") {
-    follow_hint(tab)
-    wait(1s)
-    expect_honest_figures(tab)
-  }
-
-  expect tab.texts(css("#tangle-count")) == ["0 tangles"]
-  expect tab.texts(css("#call-0 p"))
-    == ["Constable, my prize marrow has been kidnapped.", "When did you last speak to it, sir?"]
-  expect tab.is_visible("Panel A, 0 cords tangled")
+  before = tab.texts(css(".meter li"))
+  pull(tab, center(tab, "A"), (1750.0, 300.0))
+  expect tab.texts(css(".meter li")) != before
+  expect_honest_figures(tab)
+  tab.point_at(css(board), 1000.0, 1010.0)
+  expect_honest_figures(tab)
+  tab.pointer_up()
+  tab.point_at(css(board), 100.0, 100.0)
+  expect is_close(center(tab, "A"), (1000.0, 1010.0))
 }
 
-test "no key that scrolls is a move while the focus is in something to read" {
+test "a panel can't be dragged off the board" {
   tab = open_tab("/")
-  each(tab.focus("Chatter"), tab.click("How to play"))
-  for key in ["up", "down", "left", "right", "pageup", "pagedown", "home", "end"] {
-    tab.press(key)
-    expect (key, effort(tab)) == (key, "0 moves")
-  }
+  pull(tab, center(tab, "A"), (-300.0, 2100.0))
+  tab.pointer_up()
+  expect center(tab, "A") == (200.0, 1800.0)
+}
+
+test "a click selects a panel, its ring turns it, and a click on nothing lets it go" {
+  tab = open_tab("/")
+  ((x, y), before) = (center(tab, "B"), heading(tab, "B"))
+  tab.press("escape")
+  expect tab.count(css(".ring")) == 0
+  pick(tab, "B")
+  expect tab.count(css(".ring")) == 1
+  pull(tab, (x + 230.0, y), (x, y + 400.0))
+  tab.pointer_up()
+  expect center(tab, "B") == (x, y) and has_turned(tab, "B", before, 90.0)
+  expect_honest_figures(tab)
+  pull(tab, (60.0, 60.0), (60.0, 60.0))
+  expect tab.count(css(".ring")) == 0
+}
+
+test "a drag whose pointer is taken away is put back" {
+  tab = open_tab("/")
+  start = center(tab, "A")
+  pull(tab, start, (1000.0, 1000.0))
+  tab.fire_event(css(board), "lostpointercapture")
+  tab.pointer_up()
+  wait(1s)
+  expect center(tab, "A") == start
 }

@@ -1,6 +1,7 @@
-import test_tabs { becomes_true, css, open_tab }
-import ../page_tests/inspector { effort }
-import ../page_tests/player { focus_panel, follow_hint }
+// The list of calls, and the earpiece.
+import test_tabs { becomes_true, css, open_tab, wait }
+import ./inspector { effort, expect_honest_figures }
+import ./player { focus_panel, follow_hint }
 
 with test_tabs
 
@@ -59,4 +60,28 @@ test "beside the board, the list scrolls inside its own box to show each call th
   }
 
   expect tops.size >= 3
+}
+
+test "hints clear the board, and a call can be read only once its cord is clear" {
+  tab = open_tab("/")
+  expect not tab.has_text(css(".calls"), "kidnapped")
+  while tab.is_enabled("Hint") {
+    follow_hint(tab)
+    wait(1s)
+    expect_honest_figures(tab)
+  }
+
+  expect tab.texts(css("#tangle-count")) == ["0 tangles"]
+  expect tab.texts(css("#call-0 p"))
+    == ["Constable, my prize marrow has been kidnapped.", "When did you last speak to it, sir?"]
+  expect tab.is_visible("Panel A, 0 cords tangled")
+}
+
+test "no key that scrolls is a move while the focus is in something to read" {
+  tab = open_tab("/")
+  each(tab.focus("Chatter"), tab.click("How to play"))
+  for key in ["up", "down", "left", "right", "pageup", "pagedown", "home", "end"] {
+    tab.press(key)
+    expect (key, effort(tab)) == (key, "0 moves")
+  }
 }

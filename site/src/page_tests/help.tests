@@ -1,5 +1,6 @@
+// The help.
 import test_tabs { css, open_tab, role }
-import ../page_tests/inspector { effort }
+import ./inspector { effort }
 
 with test_tabs
 
@@ -19,14 +20,6 @@ test "the help says that a double tap flips" {
   tab.click("How to play")
   expect tab.texts(css(".moves dt"))[2] == "Flip"
   expect tab.texts(css(".moves dd"))[2].starts_with("Double-click or double-tap a panel.")
-}
-
-test "the sound stays off after a reload" {
-  tab = open_tab("/")
-  expect tab.attribute("Sound", "aria-pressed") == "true"
-  tab.click("Sound")
-  tab.reload()
-  expect tab.attribute("Sound", "aria-pressed") == "false"
 }
 
 test "the help says how a hint works, and what it costs" {

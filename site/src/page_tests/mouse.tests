@@ -1,9 +1,10 @@
 // Clicks, drags and double clicks that run into each other.
-import test_tabs { BrowserTab, css, wait }
-import ../page_tests/inspector {
-  board, center, effort, heading, is_close, outlines, shows_back, tangle_count,
+import test_tabs { BrowserTab, css, open_tab, wait }
+import ./inspector {
+  board, center, corners, effort, expect_honest_figures, heading, is_close, outlines, shows_back,
+  tangle_count,
 }
-import ../page_tests/player { open_shift, pick, pull, report_double_click }
+import ./player { open_shift, pick, pull, report_double_click }
 
 with test_tabs
 
@@ -99,4 +100,15 @@ test "of any two presses that are reported as a double click, just two that stay
     if not first.is_drag and not second.is_drag { expected[0] = not expected[0] }
     expect (first, second, backs(tab)) == (first, second, expected)
   }
+}
+
+test "a double click flips a panel into its mirror image" {
+  tab = open_tab("/")
+  ((x, y), before, was_back) = (center(tab, "B"), corners(tab, "B"), shows_back(tab, "B"))
+  tab.point_at(css(board), x, y)
+  tab.double_click(css(board))
+  wait(1s)
+  expect shows_back(tab, "B") != was_back
+  expect corners(tab, "B") == before.map(corner => (2.0 * x - corner.0, corner.1))
+  expect_honest_figures(tab)
 }
