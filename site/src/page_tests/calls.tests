@@ -1,7 +1,7 @@
 // The list of calls, and the earpiece.
 import test_tabs { becomes_true, css, open_tab, wait }
-import ./inspector { effort, expect_honest_figures }
-import ./player { focus_panel, follow_hint }
+import ./inspector { effort, expect_honest_figures, tangle_count }
+import ./player { focus_panel, follow_hint, open_shift, press_on }
 
 with test_tabs
 
@@ -84,4 +84,25 @@ test "no key that scrolls is a move while the focus is in something to read" {
     tab.press(key)
     expect (key, effort(tab)) == (key, "0 moves")
   }
+}
+
+test "a screen reader finds each panel's tangled cords, and only static on a tangled call" {
+  set_time_limit(120s)
+  tab = open_shift("10 pm")
+  (panels, static) = (css("[aria-label=Panels] button"), css(".calls .sr-only"))
+  expect tab.texts(panels) == ["A", "B", "C", "D"].map(letter => "Panel {letter}, 2 cords tangled")
+  expect tab.texts(static) == List.filled(4, "Only static.")
+  for (letter, turns) in [("A", 5), ("B", 18), ("C", 10)] {
+    press_on(tab, letter, List.filled(turns, "e"))
+  }
+
+  expect tangle_count(tab) == 3
+  expect tab.texts(panels) == [
+    "Panel A, 1 cord tangled",
+    "Panel B, 1 cord tangled",
+    "Panel C, 0 cords tangled",
+    "Panel D, 2 cords tangled",
+  ]
+  expect tab.texts(static) == List.filled(2, "Only static.")
+  expect tab.count(css(".calls [aria-hidden=true]")) == 2
 }

@@ -160,6 +160,8 @@ pub fn wiring(tab: BrowserTab) -> Text {
     .join(" ")
 }
 
+pub fn has_ring(tab: BrowserTab) -> Bool { tab.count(css(".ring")) > 0 }
+
 pub fn is_picked(tab: BrowserTab, letter: Str) -> Bool {
   (x, y) = center(tab, letter)
   tab.count(css(".ring[transform^=\"translate({x.to_fixed(0)} {y.to_fixed(0)})\"]")) == 1

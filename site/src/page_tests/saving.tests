@@ -1,7 +1,9 @@
 // What's saved, and what becomes of a save that's damaged or old.
 import test_tabs { css, open_blank_tab, open_tab, wait }
-import ./inspector { center, corners, effort, tangle_count }
-import ./player { focus_panel, pull, win_by_hints }
+import ./inspector {
+  center, corners, effort, has_offer, has_ring, is_picked, offer, score, tangle_count,
+}
+import ./player { flip, focus_panel, open_shift, pull, win_by_hints }
 
 with test_tabs
 
@@ -66,4 +68,26 @@ test "games that were won and saved by the first version are still won, with the
   tab.click("10 pm")
   expect tab.is_visible("All lines clear") and effort(tab) == "4 moves, 4 hints"
   expect center(tab, "B") == (1252.0, 456.0) and tab.texts(css("nav .cleared")) == ["10 pm"]
+}
+
+test "a panel is already picked on a first visit, but not once there's a save" {
+  tab = open_tab("/")
+  expect tangle_count(tab) == 8 and is_picked(tab, "B")
+  tab.press("f")
+  expect score(tab) == "9 tangles, 1 move"
+  tab.reload()
+  expect score(tab) == "9 tangles, 1 move" and not has_ring(tab) and tab.is_disabled("Flip")
+}
+
+test "a board's own lamp changes nothing, but leaving it keeps only its layout and its counts" {
+  tab = open_shift("11 pm")
+  flip(tab, ["A"])
+  tab.press("h")
+  shown = "Move C as outlined, with no flip, to leave 6 tangles."
+  expect offer(tab) == shown
+  tab.click("11 pm")
+  expect offer(tab) == shown and is_picked(tab, "A") and tab.is_enabled("Undo")
+  for shift in ["10 pm", "11 pm"] { tab.click(shift) }
+  expect effort(tab) == "1 move, 1 hint" and not has_offer(tab)
+  expect not has_ring(tab) and tab.is_disabled("Undo")
 }

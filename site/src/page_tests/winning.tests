@@ -1,7 +1,7 @@
 // Winning a shift, and the lamp and the best score that it earns.
 import test_tabs { BrowserTab, css, open_tab, wait }
-import ./inspector { center, effort, expect_honest_figures, has_best, tangle_count }
-import ./player { pull, turn_to_best, win_by_hints }
+import ./inspector { center, effort, expect_honest_figures, has_best, layout, tangle_count, wiring }
+import ./player { flip, open_shift, press_on, pull, turn_to_best, win_by_hints }
 
 with test_tabs
 
@@ -94,4 +94,43 @@ test "a flip in the middle of a drag wins once the drag is given up" {
   each(tab.press("escape"), tab.fire_event(css("#board"), "lostpointercapture"), tab.reload())
   expect tab.is_visible("All lines clear") and tab.texts(css("nav .cleared")) == ["10 pm"]
   expect tab.texts(css("#best")) == ["Your best is 5 moves, with no hints."]
+}
+
+test "the last shift leads to a Quiet board, or to the overtime board that was left" {
+  set_time_limit(180s)
+  tab = open_shift("6 am")
+  expect tab.attribute("6 am", "data-tip") == "First light"
+  win_by_hints(tab)
+  expect effort(tab) == "17 moves, 17 hints"
+  expect tab.attribute("6 am", "data-tip") == "First light (cleared)"
+  tab.click("Work overtime")
+  expect tab.is_visible("Quiet overtime") and effort(tab) == "0 moves"
+  expect tab.count(css(".panel")) == 6
+  tab.click("Busy")
+  flip(tab, ["A"])
+  left = (layout(tab), wiring(tab))
+  for label in ["6 am", "Work overtime"] { tab.click(label) }
+  expect tab.is_visible("Busy overtime") and effort(tab) == "1 move"
+  expect (layout(tab), wiring(tab)) == left
+}
+
+fn briefing(tab: BrowserTab) -> Text { tab.texts(css(".briefing > p"))[0] }
+
+// README.md gives these keys as its example.
+test "tangling a won board brings back its briefing, and leaves its lamp and its best score" {
+  set_time_limit(120s)
+  tab = open_shift("10 pm")
+  for (letter, turns) in [("A", 5), ("B", 18), ("C", 10), ("D", 10)] {
+    press_on(tab, letter, List.filled(turns, "e"))
+  }
+
+  best: List<Text> = ["Your best is 4 moves, with no hints."]
+  expect briefing(tab)
+    == "Every line is clear. So far the night has lost a marrow, a goat and an operator."
+  flip(tab, ["A"])
+  expect briefing(tab).starts_with("No cord may cross another")
+  expect tab.texts(css("nav .cleared")) == ["10 pm"] and tab.texts(css("#best")) == best
+  flip(tab, ["A"])
+  expect tab.is_visible("All lines clear") and effort(tab) == "6 moves"
+  expect tab.texts(css("#best")) == best
 }
