@@ -91,6 +91,16 @@ pub fn Board.arrange(edit self, poses: [Pose]) {
   @panels = List.filled_by(poses.size, i => Panel { ..@panels[i], pose: poses[i] })
 }
 
+// The same panels and cords, in these poses.
+pub fn Board.arranged(self, poses: [Pose]) -> Board {
+  require poses.size == @panels.size
+  claim is_wired_alike(result, self) and result.poses() == poses
+
+  var board = copy self
+  board.arrange(poses)
+  board
+}
+
 pub fn Board.socket(self, plug: Plug) -> Point { @panels[plug.panel].socket(plug.side) }
 
 // A cord is pulled straight between its two sockets.

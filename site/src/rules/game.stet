@@ -83,8 +83,7 @@ pub fn Game.resume(take puzzle: Puzzle, standing: Standing) -> Game {
   }
 
   if standing.poses.size != puzzle.start.panels.size { return Game(puzzle) }
-  var board = copy puzzle.start
-  board.arrange(standing.poses)
+  board = puzzle.start.arranged(standing.poses)
   Game { puzzle, board, move_count: standing.move_count, hint_count: standing.hint_count }
 }
 
@@ -110,9 +109,7 @@ pub fn Game.preview(self, piece: Piece, move: Move) -> Board {
   claim is_wired_alike(result, @puzzle.start)
   claim result.poses() == moves.poses_after(@board, piece, move)
 
-  var board = copy @board
-  board.arrange(moves.poses_after(@board, piece, move))
-  board
+  @board.arranged(moves.poses_after(@board, piece, move))
 }
 
 pub fn Game.play(edit self, piece: Piece, move: Move) {

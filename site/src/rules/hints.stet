@@ -76,14 +76,8 @@ fn rank(after: Board, before: Board, cures: [flips.Group]) -> (Size, Int, Int, I
   )
 }
 
-fn arranged(board: Board, poses: [Pose]) -> Board {
-  var after = copy board
-  after.arrange(poses)
-  after
-}
-
 fn turnovers(board: Board) -> List<Board> {
-  clusters.find(board).map(it => arranged(board, moves.poses_after(board, :cluster(it), :flip)))
+  clusters.find(board).map(it => board.arranged(moves.poses_after(board, :cluster(it), :flip)))
 }
 
 // The changes to one panel that leave the fewest tangles, if any of them helps.
@@ -100,7 +94,7 @@ fn panel_changes(board: Board) -> List<Board> {
         if not bench.try_put(panel, pose, most: fewest) { continue }
         if bench.tangle_count < fewest { best.clear() }
         fewest = bench.tangle_count
-        best.push(arranged(board, bench.poses()))
+        best.push(board.arranged(bench.poses()))
       }
     }
 
@@ -133,7 +127,7 @@ fn cluster_changes(board: Board) -> List<Board> {
       for member in cluster.members { bench.put(member, poses[member]) }
       if bench.tangle_count > fewest { continue }
       fewest = bench.tangle_count
-      found.push(arranged(board, poses))
+      found.push(board.arranged(poses))
     }
 
     for member in cluster.members { bench.put(member, board.panels[member].pose) }
@@ -145,9 +139,9 @@ fn cluster_changes(board: Board) -> List<Board> {
 fn cluster_places(cluster: Cluster, board: Board) -> List<List<Pose>> {
   piece = Piece.cluster(cluster)
   var places = List<List<Pose>>()
-  for face in [copy board, arranged(board, moves.poses_after(board, piece, :flip))] {
+  for face in [copy board, board.arranged(moves.poses_after(board, piece, :flip))] {
     for degrees in 0..360 by cluster_turn_step {
-      turned = arranged(face, moves.poses_after(face, piece, :turn(degrees)))
+      turned = face.arranged(moves.poses_after(face, piece, :turn(degrees)))
       center = piece.center(turned)
       for spot in grid(cluster_spacing) {
         places.push(moves.poses_after(turned, piece, :slide(spot.x - center.x, spot.y - center.y)))

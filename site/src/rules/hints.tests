@@ -9,11 +9,11 @@ fn offer_for(board: Board, puzzle: Puzzle) -> Offer {
 }
 
 fn after_move(board: Board, piece: Piece, move: Move) -> Board {
-  arranged(board, moves.poses_after(board, piece, move))
+  board.arranged(moves.poses_after(board, piece, move))
 }
 
 fn mirrored(board: Board) -> Board {
-  arranged(board, board.poses().map(pose => pose.flipped().moved_to(2000 - pose.x, pose.y)))
+  board.arranged(board.poses().map(pose => pose.flipped().moved_to(2000 - pose.x, pose.y)))
 }
 
 fn moves_a_cluster(offer: Offer) -> Bool {
@@ -145,7 +145,7 @@ test "hints clear Frantic boards, seldom moving more than four panels and never 
 
 // The panels may be heaped together, or spread over the whole board and pressed to its edges.
 fn scattered(board: Board, spread: Int, edit rng: Rng) -> Board {
-  arranged(board, board.poses().map(it => {
+  board.arranged(board.poses().map(it => {
     face = if rng.chance(0.5) { it } else { it.flipped() }
     (dx, dy) = (rng.between(-spread, spread), rng.between(-spread, spread))
     face.turned(rng.below(360)).moved_to(1000 + dx, 1000 + dy)

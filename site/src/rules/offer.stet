@@ -39,8 +39,7 @@ pub fn Offer.check(before: Board, poses: [Pose]) -> Offer? {
   require poses.size == before.panels.size
   claim if result is some(offer) { offer.before == before and offer.after.poses() == poses }
 
-  var after = copy before
-  after.arrange(poses)
+  after = before.arranged(poses)
   tangles_left = tangles.find(after).size
   if tangles_left >= tangles.find(before).size { return none }
   for i in 0..poses.size {

@@ -1,5 +1,5 @@
 // A board as shapes to draw. These are fractions, since they may be partway between two layouts.
-import ./board { Board, Plug }
+import ./board { Board, Cord, Plug }
 import ./geometry { Point, Segment, winding }
 import ./panel { Panel }
 import ./tangles { Tangle }
@@ -24,6 +24,9 @@ pub fn Spot.step_toward(self, other: Spot, length: F64) -> Spot {
 pub fn points(spots: [Spot]) -> Text {
   spots.map(spot => "{spot.x.round_to(1)},{spot.y.round_to(1)}").join(" ")
 }
+
+// The same, for the straight line between two spots.
+pub fn line_points(line: (Spot, Spot)) -> Text { points([line.0, line.1]) }
 
 pub data Outline { center: Spot, corners: List<Spot> }
 
@@ -55,7 +58,12 @@ pub fn Outline.shows_back(self) -> Bool {
   (a.x - @center.x) * (b.y - @center.y) < (a.y - @center.y) * (b.x - @center.x)
 }
 
-pub fn socket(panels: [Outline], plug: Plug) -> Spot { panels[plug.panel].socket(plug.side) }
+fn socket(panels: [Outline], plug: Plug) -> Spot { panels[plug.panel].socket(plug.side) }
+
+// Where a cord's two ends are drawn, on panels that have these outlines.
+pub fn ends(panels: [Outline], cord: Cord) -> (Spot, Spot) {
+  (socket(panels, cord.from), socket(panels, cord.to))
+}
 
 // The stretch of cord that's at fault. For a crossing, both ends are the same spot.
 pub fn site_of(tangle: Tangle, board: Board) -> (Spot, Spot) {
@@ -76,8 +84,8 @@ fn crossing_spot(line: Segment, other: Segment) -> Spot {
   if start != end { return along(line, F64(start) / F64(start - end)) }
 
   // One lies along the other, so the middle two of their four ends are on both.
-  ends = [line.from, line.to, other.from, other.to].sorted_by(point => (point.x, point.y))
-  Spot.at(ends[1]).toward(Spot.at(ends[2]), 0.5)
+  tips = [line.from, line.to, other.from, other.to].sorted_by(point => (point.x, point.y))
+  Spot.at(tips[1]).toward(Spot.at(tips[2]), 0.5)
 }
 
 // Cuts away whatever part of the line is beyond each of the panel's edges.

@@ -26,7 +26,7 @@ test "an outline has the board's own sockets, and shows its back once it's flipp
   drawn = outlines(board)
   expect drawn.map(outline => outline.shows_back()) == [true, false, false, false]
   for line in board.cords {
-    expect socket(drawn, line.from) == Spot.at(board.socket(line.from))
+    expect ends(drawn, line) == (Spot.at(board.socket(line.from)), Spot.at(board.socket(line.to)))
   }
 }
 

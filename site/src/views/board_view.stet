@@ -39,10 +39,11 @@ pub view BoardView() {
         if tangle is :overrun(_, _) { <OverrunMark site={scene.site_of(tangle, play.shown)}/> }
       }
       for i, cord in play.shown.cords key i {
+        (from, to) = scene.ends(play.outlines, cord)
         <CordView
           cord={i}
-          from={scene.socket(play.outlines, cord.from)}
-          to={scene.socket(play.outlines, cord.to)}
+          from={from}
+          to={to}
           is_clear={play.heard[i] is :clear(_)}
           is_picked_out={listening.is_picked_out(i)}
         />

@@ -32,7 +32,7 @@ view Plug(at: Spot, toward: Spot) {
 
 // This goes under the cords, so that each keeps its color where it runs across a panel.
 pub view OverrunMark(site: (Spot, Spot)) {
-  <polyline class="overrun" points={points([site.0, site.1])}/>
+  <polyline class="overrun" points={scene.line_points(site)}/>
 }
 
 pub view CrossingMark(at: Spot) {

@@ -2,7 +2,7 @@
 import ../rules/clusters { Cluster }
 import ../rules/gesture
 import ../rules/moves { Piece }
-import ../rules/scene { Outline, points }
+import ../rules/scene { Outline }
 import ../state/play
 
 pub view HaloView(cluster: Cluster, number: Size, outlines: [Outline]) {
@@ -21,9 +21,7 @@ pub view HaloView(cluster: Cluster, number: Size, outlines: [Outline]) {
     // The two cords that it hangs by are picked out.
     for i, cord in play.shown.cords key i {
       if clusters.leaves(cord, cluster.members) {
-        <polyline
-          points={points([scene.socket(outlines, cord.from), scene.socket(outlines, cord.to)])}
-        />
+        <polyline points={scene.line_points(scene.ends(outlines, cord))}/>
       }
     }
   </g>

@@ -32,9 +32,7 @@ pub view OfferMarks(offer: Offer) {
   <g class="offer">
     for i, cord in offer.after.cords key i {
       if moved.any(panel => cord.joins(panel)) {
-        <polyline
-          points={points([scene.socket(outlines, cord.from), scene.socket(outlines, cord.to)])}
-        />
+        <polyline points={scene.line_points(scene.ends(outlines, cord))}/>
       }
     }
     for panel in moved {
