@@ -1,6 +1,7 @@
 // The board on a touch screen.
 import random
 import test_tabs { BrowserTab, css, open_blank_tab, wait }
+import ../state/events { pointer_of }
 import ./inspector { Xy, board, center, cords, effort, is_close, is_picked, shows_back }
 import ./player { pick, pull, report_double_click }
 
@@ -217,4 +218,11 @@ test "a second finger takes nothing, and an interrupted touch puts its panel bac
   tab.cancel_touch()
   wait(1s)
   expect center(tab, "A") == a
+}
+
+// The test browser has no pen.
+test "a pen is taken for a finger, and a mouse isn't" {
+  mouse = PointerEvent { x: 90.0, y: 50.0, width: 400.0 }
+  finger = pointer_of(PointerEvent { ..mouse, touch: true })
+  expect pointer_of(PointerEvent { ..mouse, pen: true }) == finger and pointer_of(mouse) != finger
 }

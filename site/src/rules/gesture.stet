@@ -4,7 +4,7 @@ import ./board { Board }
 import ./clusters { Cluster }
 import ./geometry { Point, Segment, distance }
 import ./moves { Move, Piece }
-import ./scene { Spot }
+import ./screen { Pixel }
 
 // A piece is slid by its body, and turned by the ring that's drawn round it once it's selected.
 pub type Grip = body(Piece) | ring(Piece)
@@ -23,7 +23,7 @@ const ring_half_width = 25.0
 const ring_reach = 90.0
 
 // A mouse that wanders no farther than this on the board has clicked, and moves nothing.
-const click_slack = 14.0
+const click_slack_units = 14.0
 
 // The same for a tap, but on the screen, since a finger wobbles as much on a board of any size.
 const tap_slack_pixels = 8.0
@@ -79,7 +79,7 @@ fn ring_within(reach: F64, point: Point, board: Board, selected: Piece?) -> Grip
 }
 
 // A finger and a pen both count as a touch. `point` is on the board, and `pixel` is on the screen.
-pub data Pointer { id: Int, is_touch: Bool, point: Point, pixel: Spot, time_ms: F64 }
+pub data Pointer { id: Int, is_touch: Bool, point: Point, pixel: Pixel, time_ms: F64 }
 
 // A tap that could be the first half of a double tap.
 pub type Tap { piece: Piece, ended_ms: F64 }
@@ -112,7 +112,7 @@ pub fn Drag.follow(edit self, pointer: Pointer) {
 }
 
 fn is_wobble(from: Pointer, to: Pointer) -> Bool {
-  if not from.is_touch { return distance(from.point, to.point) <= click_slack }
+  if not from.is_touch { return distance(from.point, to.point) <= click_slack_units }
 
   // A browser's fractions of a pixel aren't exact, so a step of just 8 can come as 8.00001.
   from.pixel.distance_to(to.pixel).round_to(2) <= tap_slack_pixels

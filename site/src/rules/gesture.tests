@@ -10,7 +10,7 @@ fn mouse(x: Coordinate, y: Coordinate) -> Pointer {
     id: 1,
     is_touch: false,
     point: at(x, y),
-    pixel: Spot { x: F64(x) / 4.0, y: F64(y) / 4.0 },
+    pixel: Pixel { x: F64(x) / 4.0, y: F64(y) / 4.0 },
     time_ms: 0.0,
   }
 }

@@ -4,6 +4,7 @@ import ./geometry { Point, Segment, winding }
 import ./panel { Panel }
 import ./tangles { Tangle }
 
+// A place in the drawing, in the board's units.
 pub data Spot { x: F64, y: F64 }
 
 pub fn Spot.at(point: Point) -> Spot { Spot { x: F64(point.x), y: F64(point.y) } }
@@ -13,7 +14,7 @@ pub fn Spot.toward(self, other: Spot, part: F64) -> Spot {
   Spot { x: @x + (other.x - @x) * part, y: @y + (other.y - @y) * part }
 }
 
-pub fn Spot.distance_to(self, other: Spot) -> F64 { (other.x - @x).hypot(other.y - @y) }
+fn Spot.distance_to(self, other: Spot) -> F64 { (other.x - @x).hypot(other.y - @y) }
 
 // The spot that's this far along the way to another, or halfway if that's nearer.
 pub fn Spot.step_toward(self, other: Spot, length: F64) -> Spot {

@@ -1,14 +1,14 @@
 // Which piece is picked, and which one a roll of the wheel is turning.
 import ./moves { Piece }
-import ./scene { Spot }
+import ./screen { Pixel }
 
 // A roll goes on, however long it pauses, until the mouse is farther than this from where it began.
 const roll_slack_pixels = 8.0
 
 // A roll that began away from the pieces has none, and scrolls the page.
-data Roll { from: Spot, piece: Piece? }
+data Roll { from: Pixel, piece: Piece? }
 
-fn Roll.reaches(self, pixel: Spot) -> Bool { @from.distance_to(pixel) <= roll_slack_pixels }
+fn Roll.reaches(self, pixel: Pixel) -> Bool { @from.distance_to(pixel) <= roll_slack_pixels }
 
 pub type Selection { pub readonly piece: Piece?, roll: Roll? = none }
   // A roll never outlasts the picking of its piece.
@@ -24,13 +24,13 @@ pub fn Selection.pick(edit self, take piece: Piece?) {
 }
 
 // The mouse has moved to this pixel of the screen.
-pub fn Selection.follow(edit self, pixel: Spot) {
+pub fn Selection.follow(edit self, pixel: Pixel) {
   if @roll is some(roll) and not roll.reaches(pixel) { @roll = none }
 }
 
 // Gives the piece that one notch turns, and picks it. Only a roll's first goes by what's `under`
 // it.
-pub fn Selection.notch(edit self, pixel: Spot, under: Piece?) -> Piece? {
+pub fn Selection.notch(edit self, pixel: Pixel, under: Piece?) -> Piece? {
   claim if result is none { @piece == old @piece } else { @piece == result }
 
   @follow(pixel)
@@ -42,7 +42,7 @@ pub fn Selection.notch(edit self, pixel: Spot, under: Piece?) -> Piece? {
 
 // Nothing calls this. It's here for its claim, that a whole roll turns just what it began on,
 // whatever comes under the mouse. It gives the piece that each later notch turns.
-fn keeps_to_its_piece(picked: Piece?, first: Roll, later: [(Spot, Piece?)]) -> List<Piece?> {
+fn keeps_to_its_piece(picked: Piece?, first: Roll, later: [(Pixel, Piece?)]) -> List<Piece?> {
   proved require every step in later { first.reaches(step.0) }
   claim every piece in result { piece == first.piece }
 

@@ -9,7 +9,8 @@ import ../rules/geometry { Point }
 import ../rules/gesture { Clicks, Drag, Grip, Pointer, Tap }
 import ../rules/logbook { Logbook }
 import ../rules/moves { Move, Piece }
-import ../rules/scene { Spot }
+import ../rules/scene
+import ../rules/screen { Pixel }
 import ../rules/selection { Selection }
 import ../rules/tangles
 import ./glide
@@ -232,14 +233,14 @@ pub fn nudge(move: Move) {
 
 // Turns the piece that this roll of the wheel began on, or returns false if it began on none.
 // `point` is none off the board. During a drag, a roll anywhere on it takes the piece that's held.
-pub fn roll(pixel: Spot, point: Point?, degrees: Int) -> Bool {
+pub fn roll(pixel: Pixel, point: Point?, degrees: Int) -> Bool {
   grip = if point is some(place) { @drag?.grip else grip_at(place) } else { none }
   piece = @picked.notch(pixel, grip.map(it => it.piece())) else return false
   change(it => it.nudge(piece, :turn(degrees)))
   true
 }
 
-pub fn follow_mouse(pixel: Spot) { @picked.follow(pixel) }
+pub fn follow_mouse(pixel: Pixel) { @picked.follow(pixel) }
 
 pub fn undo() { change_smoothly(it => it.undo()) }
 

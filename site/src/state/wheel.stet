@@ -1,9 +1,8 @@
 // The mouse's wheel. The whole page listens, since a roll can begin off the board, or stray off it.
 import page
-import ../rules/geometry { Point }
 import ../rules/moves { turn_step }
-import ../rules/panel { board_size }
-import ../rules/scene { Spot }
+import ../rules/screen { Pixel }
+import ./events
 import ./play
 
 // A notch of a mouse's wheel is one step, and a trackpad's small amounts turn a degree at a time.
@@ -12,7 +11,7 @@ pub fn roll(event: PointerEvent) {
   if event.ctrl or event.dy == 0.0 or page.exists("dialog[open]") { return }
   size = (event.dy.abs() / 4.0).ceil().to_int_clamped(1, turn_step)
   degrees = if event.dy > 0.0 { size } else { -size }
-  if play.roll(pixel_of(event), point_of(event), degrees) { event.prevent_default() }
+  if play.roll(pixel_of(event), events.point_under(event), degrees) { event.prevent_default() }
 }
 
 pub fn follow_mouse(event: PointerEvent) {
@@ -20,15 +19,6 @@ pub fn follow_mouse(event: PointerEvent) {
 }
 
 // A browser gives the wheel's place in whole pixels, but a move's in fractions.
-fn pixel_of(event: PointerEvent) -> Spot {
-  Spot { x: event.client_x.floor(), y: event.client_y.floor() }
-}
-
-// This is none off the board.
-fn point_of(event: PointerEvent) -> Point? {
-  board = try page.rect("#board")
-  (x, y) = (event.client_x - board.x, event.client_y - board.y)
-  if not (0.0 <= x <= board.width and 0.0 <= y <= board.height) { return none }
-  scale = F64(board_size) / board.width
-  Point.nearest(x * scale, y * scale)
+fn pixel_of(event: PointerEvent) -> Pixel {
+  Pixel { x: event.client_x.floor(), y: event.client_y.floor() }
 }

@@ -1,8 +1,8 @@
 // The switchboard itself.
-import ../rules/geometry { Point }
-import ../rules/gesture { Pointer }
+import ../rules/gesture
 import ../rules/panel { board_size }
-import ../rules/scene { Spot }
+import ../rules/scene
+import ../state/events { pointer_of }
 import ../state/glide
 import ../state/listening
 import ../state/play
@@ -26,7 +26,7 @@ pub view BoardView() {
       on.pointerup={play.release(pointer_of(event))}
       on.pointercancel={play.cancel_drag(event.id)}
       on.lostpointercapture={play.cancel_drag(event.id)}
-      on.dblclick={play.double_click(point_of(event))}
+      on.dblclick={play.double_click(pointer_of(event).point)}
     >
       <Paints/>
       for i, cluster in play.hanging key i {
@@ -57,21 +57,6 @@ pub view BoardView() {
     </svg>
     if play.is_won { <p class="plaque" role="status">"All lines clear"</p> }
   </div>
-}
-
-fn pointer_of(event: PointerEvent) -> Pointer {
-  Pointer {
-    id: event.id,
-    is_touch: event.touch or event.pen,
-    point: point_of(event),
-    pixel: Spot { x: event.client_x, y: event.client_y },
-    time_ms: event.time_stamp,
-  }
-}
-
-fn point_of(event: PointerEvent) -> Point {
-  scale = F64(board_size) / event.width
-  Point.nearest(event.x * scale, event.y * scale)
 }
 
 fn cluster_number(panel: Size) -> Size {
