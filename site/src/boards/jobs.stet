@@ -43,9 +43,9 @@ pub fn Job.title(self) -> Text {
   }
 }
 
-pub fn Job.advice(self) -> Text {
+pub fn Job.briefing(self) -> Text {
   match self {
-    :shift(shift) => shifts.advice(shift)
+    :shift(shift) => shifts.briefing(shift)
     :overtime(_, _) =>
       "The knots are back. These boards are dealt at random, and every one can be cleared."
   }

@@ -40,7 +40,7 @@ table script(shift: Shift) -> Str {
   :first_light   => first_light_script
 }
 
-pub table advice(shift: Shift) -> Str {
+pub table briefing(shift: Shift) -> Str {
   :ten_oclock    => "No cord may cross another, or run across a panel. Pick each panel and turn it by its brass ring. You can drag it about, too."
   :closing_time  => "Sockets keep their order. If no turn will sort a panel out, flip it, and the order reverses."
   :midnight      => "Now they're all out of place. Drag each panel near the ones that it's wired to, then turn and flip."

@@ -337,9 +337,13 @@ fn step_and_return(began: Game, undoes_first: Bool) -> Game {
   game
 }
 
-// Another board may be dealt in place of such a game without asking.
+// Start over is offered only if there's something on the counts for it to clear.
+pub fn Game.has_moves_or_hints(self) -> Bool { @move_count > 0 or @hint_count > 0 }
+
+// Another board may be dealt in place of such a game without asking. Dealing throws the history
+// away, as Start over doesn't, so here it isn't enough that the counts are 0.
 pub fn Game.has_nothing_to_lose(self) -> Bool {
-  @move_count == 0 and @hint_count == 0 and not @can_undo() and not @can_redo()
+  not @has_moves_or_hints() and not @can_undo() and not @can_redo()
 }
 
 // Nothing calls this. It claims that no mix of Undo and Redo finds any work in such a game.

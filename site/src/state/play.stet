@@ -60,7 +60,6 @@ pub live is_dragging = @drag is some(drag) and drag.move is not none
 
 // A win waits for the hand to let go.
 pub live is_won = not @is_dragging and @game.is_won()
-pub live is_untouched = @game.move_count == 0 and @game.hint_count == 0
 
 // The cluster that's selected, or that the selected panel is in.
 pub live selected_cluster: Piece? = if @selected is some(piece) {

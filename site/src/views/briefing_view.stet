@@ -42,7 +42,7 @@ pub view BriefingView() {
   <section class="briefing" class.won={play.is_won}>
     <h2>{play.job.title()}</h2>
     <p>
-      {if play.is_won { play.job.farewell() } else { play.job.advice() }}
+      {if play.is_won { play.job.farewell() } else { play.job.briefing() }}
     </p>
     if play.logbook.entry(play.job)?.best is some(best) {
       <p id="best">"Your best is {best.with_noun("move", "moves")}, with no hints."</p>
@@ -52,7 +52,11 @@ pub view BriefingView() {
         :shift(shift) => if play.is_won { <Onward from={shift}/> }
         :overtime(_, _) => <Dealer/>
       }
-      <button class="ghost" disabled={play.is_untouched} on.click={play.start_over()}>
+      <button
+        class="ghost"
+        disabled={not play.game.has_moves_or_hints()}
+        on.click={play.start_over()}
+      >
         <Icon name={icons.refresh_ccw}/>
         "Start over"
       </button>
