@@ -1,4 +1,6 @@
 // A puzzle while it's being played, with its score and its history.
+part proofs/games
+
 import json { Json }
 import extra/undo { History }
 import ../boards/puzzle { Puzzle }
@@ -64,8 +66,6 @@ pub type Game {
     @board.poses() == moves.poses_after(from, piece, :turn(degrees))
   }
 
-spec fn Game.hints_seen(self) -> Int { @hint_count + @hints_put_away.sum() }
-
 pub fn Game.new(take puzzle: Puzzle) -> Game {
   claim result.puzzle == puzzle and result.board == puzzle.start
   claim result.move_count == 0 and result.hint_count == 0 and result.has_nothing_to_lose()
@@ -89,12 +89,6 @@ pub fn Game.resume(take puzzle: Puzzle, standing: Standing) -> Game {
 
 pub fn Game.standing(self) -> Standing {
   Standing { poses: @board.poses(), move_count: @move_count, hint_count: @hint_count }
-}
-
-pub proof fn resumes_as_it_was_left(game: Game) {
-  spec resumed = Game.resume(game.puzzle, game.standing())
-  claim resumed.board == game.board
-  claim resumed.move_count == game.move_count and resumed.hint_count == game.hint_count
 }
 
 // Any clear layout wins, and not only the one that the puzzle was made from.
@@ -149,35 +143,6 @@ pub fn Game.nudge(edit self, piece: Piece, move: Move) {
     run = Run.begin(@board, piece, move)
     if @advance(moves.poses_after(@board, piece, move)) { @run = run }
   }
-}
-
-spec fn is_turning(game: Game, piece: Piece) -> Bool {
-  game.run is some(:turns(turned, _, _)) and turned == piece
-}
-
-// Nothing calls this. It's here for its claims, which are about a whole run of turns.
-fn turns_add_up(began: Game, piece: Piece, steps: [Int]) -> Game {
-  proved require not is_turning(began, piece)
-  proved require any panel in 0..began.board.panels.size { piece.holds(panel) }
-
-  // It's one turn of the ring by the total.
-  claim if began.preview(piece, :turn(steps.sum().floor_mod(360))) returns turned {
-    result.board == turned
-  }
-
-  // Turning back, or going round in whole circles, leaves every panel where it was.
-  claim if steps.sum() % 360 == 0 { result.board == began.board }
-
-  var game = copy began
-  for at, step in steps {
-    invariant game.puzzle == began.puzzle
-    invariant game.run == Run.turns(piece, began.board, steps[..at].sum().floor_mod(360))
-      or (identical(game, began) and steps[..at].sum() % 360 == 0)
-
-    game.nudge(piece, :turn(step))
-  }
-
-  game
 }
 
 // Returns false, and counts no move, if nothing would change.
@@ -241,22 +206,6 @@ pub fn Game.count_hints_of(edit self, standing: Standing) -> Bool {
   is_same_game
 }
 
-// Nothing calls this. It's here for its claim, that a hint for each tangle is always enough to win.
-fn hints_lead_to_a_win(began: Game) -> Game {
-  claim tangles.find(result.board).is_empty()
-
-  var game = copy began
-  most = tangles.find(began.board).size
-  for taken in 0..most {
-    invariant tangles.find(game.board).size <= most - taken
-
-    game.show_hint()
-    game.take_hint()
-  }
-
-  game
-}
-
 // Gives a fresh game, as one step, even if no panel has to move.
 pub fn Game.start_over(edit self) {
   claim @board == @puzzle.start and @move_count == 0 and @hint_count == 0
@@ -311,32 +260,6 @@ pub fn Game.redo(edit self) {
   }
 }
 
-// Nothing calls this. It's here for its claims, about a look at the board as it was dealt.
-fn look_and_go_back(began: Game, wants_hint: Bool) -> Game {
-  claim result.board == began.board and result.move_count == began.move_count
-
-  // No hint is lost on the way, whether it was shown before or during the look.
-  claim result.hint_count == began.hint_count + Int(wants_hint)
-
-  var game = copy began
-  game.start_over()
-  if wants_hint { game.show_hint() }
-  game.undo()
-  game
-}
-
-// Nor this. Going a step one way and then the other changes nothing that's saved, hints included.
-fn step_and_return(began: Game, undoes_first: Bool) -> Game {
-  proved require if undoes_first { began.can_undo() } else { began.can_redo() }
-  claim result.standing() == began.standing()
-
-  var game = copy began
-  if undoes_first { game.undo() }
-  game.redo()
-  if not undoes_first { game.undo() }
-  game
-}
-
 // Start over is offered only if there's something on the counts for it to clear.
 pub fn Game.has_moves_or_hints(self) -> Bool { @move_count > 0 or @hint_count > 0 }
 
@@ -344,21 +267,6 @@ pub fn Game.has_moves_or_hints(self) -> Bool { @move_count > 0 or @hint_count > 
 // away, as Start over doesn't, so here it isn't enough that the counts are 0.
 pub fn Game.has_nothing_to_lose(self) -> Bool {
   not @has_moves_or_hints() and not @can_undo() and not @can_redo()
-}
-
-// Nothing calls this. It claims that no mix of Undo and Redo finds any work in such a game.
-fn search_history(began: Game, undoes: [Bool]) -> Game {
-  proved require began.has_nothing_to_lose()
-  claim result.board == began.board and result.move_count == 0 and result.hint_count == 0
-
-  var game = copy began
-  for is_undo in undoes {
-    invariant identical(game, began)
-
-    if is_undo { game.undo() } else { game.redo() }
-  }
-
-  game
 }
 
 fn Game.snapshot(self) -> Snapshot {
@@ -372,22 +280,4 @@ fn Game.restore(edit self, snapshot: Snapshot) {
 
   lay_out(snapshot.poses, edit @board, edit @offer)
   @move_count = snapshot.move_count
-}
-
-// These two are for the claims. They give what Undo and Redo would bring back from the history.
-fn Game.step_behind(self) -> Snapshot {
-  var history = copy @history, snapshot = @snapshot()
-  history.undo(edit snapshot)
-  snapshot
-}
-
-fn Game.step_ahead(self) -> Snapshot {
-  var history = copy @history, snapshot = @snapshot()
-  history.redo(edit snapshot)
-  snapshot
-}
-
-// Undo would put every panel, and the count of moves, back exactly as they were.
-spec fn is_step_from(game: Game, before: Game) -> Bool {
-  game.can_undo() and not game.can_redo() and game.step_behind() == before.snapshot()
 }
