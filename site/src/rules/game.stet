@@ -14,11 +14,16 @@ import ./tangles
 
 const undo_limit = 1000
 
-data Snapshot { poses: List<Pose>, move_count: Size }
-
 // How a game was left. It has no cords in it, so no saved data can rewire a board.
 pub data Standing { poses: List<Pose>, move_count: Size, hint_count: Size }
 Standing is Json
+
+// What led to a layout. A Start over keeps the hints that it took off the count, for Undo.
+type Cause = opening | move | start_over(hints_put_away: Size)
+
+// One step of the history: how the game stood when it went on from there, and what had led there.
+type Snapshot { standing: Standing, cause: Cause }
+  claim if @cause is :start_over(_) { @standing.move_count == 0 }
 
 // The small steps that make up the latest move. A turn may round a cluster's places, push it back
 // from the edge or squeeze it, so each one is worked out afresh from the board that the run began
@@ -42,10 +47,7 @@ pub type Game {
   // The hint that's being shown, and hasn't been taken yet.
   pub readonly offer: Offer? = none,
   history: History<Snapshot> = History<Snapshot>.new(max_steps: undo_limit),
-  // For each Start over that's in effect, the hints that it took off the count.
-  hints_put_away: List<Size> = [],
-  // For each that has been undone, the hints that came after it, which Redo leaves on the count.
-  hints_ahead: List<Size> = [],
+  cause: Cause = :opening,
   run: Run? = none,
 }
   // No call is ever unplugged: whatever is played, every cord is in the sockets that it began in.
@@ -53,11 +55,16 @@ pub type Game {
   claim every method { @puzzle == old @puzzle }
   // Nothing hides a hint, so a game that had one can't set a best score. Only starting over takes
   // any off the count, and it keeps them for Undo.
-  claim every method { @hints_seen() >= old @hints_seen() }
-  claim every method except [show_hint, count_hints_of] { @hints_seen() == old @hints_seen() }
-  claim every method except [start_over, undo, redo] {
-    @hints_put_away == old @hints_put_away and @hints_ahead == old @hints_ahead
+  claim every method { @hint_count + @hints_put_away() >= old @hint_count }
+  claim every method except [start_over, redo] { @hint_count >= old @hint_count }
+  claim every method except [show_hint, count_hints_of, start_over, undo, redo] {
+    @hint_count == old @hint_count
   }
+  // Apart from Undo and Redo, whatever adds no step leaves the history, with its hints, alone.
+  claim every method except [undo, redo, restore] {
+    is_step_from(self, old self) or (identical(@history, old @history) and @cause == old @cause)
+  }
+  claim if @cause is :start_over(_) { @move_count == 0 }
   // An offer has been counted, and never outlasts the layout that it was made for.
   claim if @offer is some(offer) { @hint_count > 0 and offer.before == @board }
   claim @history.max_steps == undo_limit
@@ -150,8 +157,7 @@ fn Game.advance(edit self, poses: [Pose]) -> Bool {
   if poses == @board.poses() { return false }
   @history.record(@snapshot())
   lay_out(poses, edit @board, edit @offer)
-  @move_count += 1
-  @run = none
+  (@move_count, @cause, @run) = (@move_count + 1, :move, none)
   true
 }
 
@@ -210,43 +216,45 @@ pub fn Game.count_hints_of(edit self, standing: Standing) -> Bool {
 pub fn Game.start_over(edit self) {
   claim @board == @puzzle.start and @move_count == 0 and @hint_count == 0
   claim @offer is none and @run is none and is_step_from(self, old self)
+  claim @has_just_started_over() and @hints_put_away() == old @hint_count
 
   @history.record(@snapshot())
   @board = copy @puzzle.start
-  @hints_put_away.push(@hint_count)
-  @hints_ahead.clear()
+  @cause = :start_over(@hint_count)
   (@move_count, @hint_count, @offer, @run) = (0, 0, none, none)
 }
 
-// Every other step leaves at least one move on the count.
-pub fn Game.has_just_started_over(self) -> Bool { @move_count == 0 and @can_undo() }
+pub fn Game.has_just_started_over(self) -> Bool { @cause is :start_over(_) }
+
+// The hints that undoing the last step would put back on the count.
+fn Game.hints_put_away(self) -> Size {
+  if @cause is :start_over(hints) { hints } else { 0 }
+}
 
 pub fn Game.can_undo(self) -> Bool { @history.can_undo() }
 
 pub fn Game.can_redo(self) -> Bool { @history.can_redo() }
 
 pub fn Game.undo(edit self) {
-  claim @snapshot() == old @step_behind()
+  claim stands_at(self, old @step_behind()) and @cause == old @step_behind().cause
   claim if old @can_undo() { @can_redo() and @step_ahead() == old @snapshot() }
   claim if not old @can_undo() { identical(self, old self) }
-  claim @hint_count >= old @hint_count
+  claim if old @can_undo() { @hint_count == old @hint_count + old @hints_put_away() }
   claim if old @move_count > 0 { @hint_count == old @hint_count }
 
-  undoes_start_over = @has_just_started_over()
+  hints_put_away = @hints_put_away()
   var snapshot = @snapshot()
   if not @history.undo(edit snapshot) { return }
   @run = none
   @restore(snapshot)
-  if undoes_start_over {
-    @hints_ahead.push(@hint_count)
-    @hint_count += @hints_put_away.pop() else panic("starting over puts a count away")
-  }
+  @hint_count += hints_put_away
 }
 
 pub fn Game.redo(edit self) {
-  claim @snapshot() == old @step_ahead()
+  claim stands_at(self, old @step_ahead())
   claim if old @can_redo() { @can_undo() and @step_behind() == old @snapshot() }
   claim if not old @can_redo() { identical(self, old self) }
+  claim if old @can_redo() { @hint_count + @hints_put_away() == old @hint_count }
   claim if @move_count > 0 { @hint_count == old @hint_count }
 
   var snapshot = @snapshot()
@@ -254,9 +262,10 @@ pub fn Game.redo(edit self) {
   @run = none
   @restore(snapshot)
   if @has_just_started_over() {
-    hints_after = @hints_ahead.pop() else panic("undoing a start over keeps its count")
-    @hints_put_away.push(@hint_count - hints_after)
-    (@hint_count, @offer) = (hints_after, none)
+    // The fresh game keeps the hints that it had when it was undone, and the rest are put away.
+    kept = snapshot.standing.hint_count
+    @cause = :start_over(@hint_count - kept)
+    (@hint_count, @offer) = (kept, none)
   }
 }
 
@@ -270,14 +279,15 @@ pub fn Game.has_nothing_to_lose(self) -> Bool {
 }
 
 fn Game.snapshot(self) -> Snapshot {
-  claim result.poses == @board.poses() and result.move_count == @move_count
+  claim stands_at(self, result) and result.cause == @cause
 
-  Snapshot { poses: @board.poses(), move_count: @move_count }
+  Snapshot { standing: @standing(), cause: @cause }
 }
 
+// This leaves the count of hints to Undo and Redo.
 fn Game.restore(edit self, snapshot: Snapshot) {
   proved require @run is none
 
-  lay_out(snapshot.poses, edit @board, edit @offer)
-  @move_count = snapshot.move_count
+  lay_out(snapshot.standing.poses, edit @board, edit @offer)
+  (@move_count, @cause) = (snapshot.standing.move_count, snapshot.cause)
 }

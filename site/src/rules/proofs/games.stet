@@ -92,8 +92,6 @@ pub proof fn resumes_as_it_was_left(game: Game) {
 
 // The rest are the terms that these claims, and game.stet's own, are written in.
 
-spec fn Game.hints_seen(self) -> Int { @hint_count + @hints_put_away.sum() }
-
 spec fn is_turning(game: Game, piece: Piece) -> Bool {
   game.run is some(:turns(turned, _, _)) and turned == piece
 }
@@ -109,6 +107,11 @@ fn Game.step_ahead(self) -> Snapshot {
   var history = copy @history, snapshot = @snapshot()
   history.redo(edit snapshot)
   snapshot
+}
+
+// The game has the snapshot's layout and its count of moves.
+spec fn stands_at(game: Game, snapshot: Snapshot) -> Bool {
+  game.board.poses() == snapshot.standing.poses and game.move_count == snapshot.standing.move_count
 }
 
 // Undo would put every panel, and the count of moves, back exactly as they were.
