@@ -4,17 +4,6 @@ import ./helpers { square, twisted_ladder, wired }
 
 fn at(x: Coordinate, y: Coordinate) -> Point { Point { x, y } }
 
-// This board is 500 pixels wide.
-fn mouse(x: Coordinate, y: Coordinate) -> Pointer {
-  Pointer {
-    id: 1,
-    is_touch: false,
-    point: at(x, y),
-    pixel: Pixel { x: F64(x) / 4.0, y: F64(y) / 4.0 },
-    time_ms: 0.0,
-  }
-}
-
 test "a press takes the top panel, and a selected panel is on top" {
   board = wired([square(500, 500), square(540, 500)], [])
   expect grip_at(at(520, 500), board, [], none) == Grip.body(:panel(1))
@@ -35,20 +24,4 @@ test "a cluster is taken by its halo, and one of its panels by the panel" {
   hanging = clusters.find(board).filter(cluster => cluster.members == [2, 3])
   expect grip_at(at(1440, 600), board, hanging, none) == Grip.body(:cluster(hanging[0]))
   expect grip_at(at(1340, 600), board, hanging, none) == Grip.body(:panel(2))
-}
-
-test "a wobble is still a click, but a drag that comes back is still a drag" {
-  var drag = Drag(mouse(500, 600), :body(:panel(0)), twisted_ladder())
-  drag.follow(mouse(508, 595))
-  expect drag.move is none
-  drag.follow(mouse(600, 550))
-  expect drag.move == Move.slide(100, -50)
-  drag.follow(mouse(503, 600))
-  expect drag.move == Move.slide(3, 0)
-}
-
-test "the ring turns a panel as far as the pointer has gone round it" {
-  var drag = Drag(mouse(650, 600), :ring(:panel(0)), twisted_ladder())
-  drag.follow(mouse(500, 1500))
-  expect drag.move == Move.turn(90)
 }

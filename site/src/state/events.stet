@@ -1,8 +1,8 @@
 // Where the browser's pointer events happen, on the board and on the screen.
 import page
 import ../rules/geometry { Point }
-import ../rules/gesture { Pointer }
 import ../rules/panel { board_size }
+import ../rules/presses { Pointer }
 import ../rules/screen { Pixel }
 
 // This is for an event that the board itself hears, which is measured from the board's corner. Its

@@ -6,9 +6,10 @@ import ../rules/clusters
 import ../rules/flips
 import ../rules/game { Game }
 import ../rules/geometry { Point }
-import ../rules/gesture { Clicks, Drag, Grip, Pointer, Tap }
+import ../rules/gesture { Grip }
 import ../rules/logbook { Logbook }
 import ../rules/moves { Move, Piece }
+import ../rules/presses { Pointer, Presses }
 import ../rules/scene
 import ../rules/screen { Pixel }
 import ../rules/selection { Selection }
@@ -26,15 +27,13 @@ pub var game = resume(@job, @saved.value)
 // A newcomer finds a panel already picked, so that its ring and the buttons are there to be seen.
 var picked = Selection(if @saved.found is none { Piece.panel(1) } else { none })
 pub live selected = @picked.piece
-pub var drag: Drag? = none
+var pressing = Presses()
+pub live held = @pressing.held()
+live drag = @pressing.drag()
 
 // The advice on flips opens with an offer, and outlasts it.
 var is_advising = false
 pub live advice: List<Size>? = if @is_advising { flips.needed(@game.board) } else { none }
-
-// The next press takes this, so a drag or an interrupted touch parts the taps on either side of it.
-var unpaired_tap: Tap? = none
-var clicks = Clicks()
 
 // The tangles as they were after the last move or drag.
 var announced = tangles.find(@game.board)
@@ -46,17 +45,13 @@ pub live hanging = clusters.find(@start)
 live calls = @job.calls()
 
 // The board as it's drawn and counted, which includes the drag that's under way.
-pub live shown = if @drag is some(drag) and drag.move is some(move) {
-  @game.preview(drag.grip.piece(), move)
-} else {
-  @game.board
-}
+pub live shown = if @drag is some((piece, move)) { @game.preview(piece, move) } else { @game.board }
 
 pub live outlines = glide.toward(scene.outlines(@shown))
 pub live found = tangles.find(@shown)
 pub live heard = List.filled_by(@shown.cords.size, i => chatter.listen(@calls[i], i, @found))
 
-pub live is_dragging = @drag is some(drag) and drag.move is not none
+pub live is_dragging = @drag is not none
 
 // A win waits for the hand to let go.
 pub live is_won = not @is_dragging and @game.is_won()
@@ -118,7 +113,8 @@ fn load(job: Job) {
   glide.finish()
   listening.forget()
   if job != @job { @picked.pick(none) }
-  (@job, @game, @drag, @unpaired_tap) = (job, resume(job, @logbook), none, none)
+  @pressing.forget_pieces()
+  (@job, @game) = (job, resume(job, @logbook))
   (@announced, @is_advising) = (@found, false)
 }
 
@@ -161,59 +157,48 @@ pub fn start_over() {
 // A fresh game has nothing picked or held, and no advice.
 fn clear_desk() {
   @picked.pick(none)
-  (@drag, @unpaired_tap, @is_advising) = (none, none, false)
+  @pressing.forget_pieces()
+  @is_advising = false
 }
 
 pub fn select(piece: Piece?) {
-  if @drag is none { @picked.pick(piece) }
+  if @held is none { @picked.pick(piece) }
 }
 
 fn grip_at(point: Point) -> Grip? { gesture.grip_at(point, @shown, @hanging, @selected) }
 
-// A second finger is ignored for as long as the first is holding something.
 pub fn press(pointer: Pointer) {
-  @clicks.press(pointer)
-  tap_before = @unpaired_tap.take()
+  // A pointer that goes down again must have been lifted unheard.
   cancel_drag(pointer.id)
-  if @drag is not none { return }
   grip = grip_at(pointer.point)
-  @picked.pick(grip.map(it => it.piece()))
-  @drag = grip.map(it => Drag(pointer, it, @game.board, tap_before))
+  select(grip.map(it => it.piece()))
+  @pressing.press(pointer, grip, @game.board)
 }
 
 pub fn drag_to(pointer: Pointer) {
-  @clicks.follow(pointer)
-  if edit @drag is some(drag) and drag.start.id == pointer.id { drag.follow(pointer) }
+  @pressing.follow(pointer)
   if @is_dragging and @game.offer is not none { @game.withdraw_offer() }
 }
 
 pub fn release(pointer: Pointer) {
-  @clicks.release(pointer)
-  if @drag?.start.id != pointer.id { return }
-  finished = @drag.take() else return
-  piece = finished.grip.piece()
-  match finished.outcome(pointer.time_ms) {
-    :moved(move) => change(it => it.play(piece, move))
-    :tapped(tap) => @unpaired_tap = tap
-    :double_tapped => flip(piece)
-    :nothing => {}
-  }
+  (piece, move) = @pressing.release(pointer) else return
+  if move is :flip { flip(piece) } else { change(it => it.play(piece, move)) }
 }
 
-// The browser may report one for taps or drags too, but `release` has already judged those.
 pub fn double_click(point: Point) {
-  if @clicks.could_be_double() and grip_at(point) is some(:body(piece)) { flip(piece) }
+  if @pressing.could_be_double_click() and grip_at(point) is some(:body(piece)) { flip(piece) }
 }
 
 // Puts back whatever the pointer was holding.
 pub fn cancel_drag(pointer_id: Int) {
-  if @drag?.start.id == pointer_id { let_go() }
+  if @pressing.is_held_by(pointer_id) { let_go() }
 }
 
 // Gives up the drag, which may uncover a win, or else the hint, or else the selection.
 pub fn let_go() {
   if @is_dragging { glide.start(@outlines) }
-  if @drag.take() is not none {
+  if @held is not none {
+    @pressing.give_up()
     settle()
   } else if @is_advising {
     close_hint()
@@ -233,7 +218,7 @@ pub fn nudge(move: Move) {
 // Turns the piece that this roll of the wheel began on, or returns false if it began on none.
 // `point` is none off the board. During a drag, a roll anywhere on it takes the piece that's held.
 pub fn roll(pixel: Pixel, point: Point?, degrees: Int) -> Bool {
-  grip = if point is some(place) { @drag?.grip else grip_at(place) } else { none }
+  grip = if point is some(place) { @held else grip_at(place) } else { none }
   piece = @picked.notch(pixel, grip.map(it => it.piece())) else return false
   change(it => it.nudge(piece, :turn(degrees)))
   true

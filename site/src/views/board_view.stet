@@ -17,7 +17,7 @@ pub view BoardView() {
       id="board"
       class.gliding={glide.is_gliding}
       class.tracing={listening.traced is not none}
-      class.holding={play.drag is not none}
+      class.holding={play.held is not none}
       viewBox="0 0 {board_size} {board_size}"
       role="img"
       aria-label="The switchboard"
