@@ -1,6 +1,8 @@
 // One list of commands feeds the buttons, the keys and the help, so that they can't disagree.
 import widgets/shortcuts
-import ../rules/moves { turn_step }
+import ../rules/moves { Move, turn_step }
+import ./hand
+import ./hinting
 import ./play
 
 const slide_step = 25
@@ -27,30 +29,43 @@ pub fn Command.shortcut(self) -> shortcuts.Command<Command> {
 
 pub fn is_available(command: Command) -> Bool {
   match command {
-    :turn_over | :take_cluster => play.selected_cluster is not none and not play.is_dragging
-    :undo => play.game.can_undo() and not play.is_dragging
-    :redo => play.game.can_redo() and not play.is_dragging
-    :hint => not play.found.is_empty() and not play.is_dragging
-    :let_go => play.selected is not none or play.advice is not none
-    else => play.selected is not none
+    :turn_over | :take_cluster => hand.selected_cluster is not none and not hand.is_dragging
+    :undo => play.game.can_undo() and not hand.is_dragging
+    :redo => play.game.can_redo() and not hand.is_dragging
+    :hint => not play.found.is_empty() and not hand.is_dragging
+    :let_go => hand.selected is not none or hinting.is_advising
+    else => hand.selected is not none
   }
 }
 
 pub fn run(command: Command) {
   match command {
-    :turn_left => play.nudge(:turn(-turn_step))
-    :turn_right => play.nudge(:turn(turn_step))
-    :flip => play.flip(play.selected else return)
-    :turn_over => play.flip(play.selected_cluster else return)
-    :take_cluster => play.select(play.selected_cluster)
-    :slide_left => play.nudge(:slide(-slide_step, 0))
-    :slide_right => play.nudge(:slide(slide_step, 0))
-    :slide_up => play.nudge(:slide(0, -slide_step))
-    :slide_down => play.nudge(:slide(0, slide_step))
-    :let_go => play.let_go()
+    :turn_left => nudge(:turn(-turn_step))
+    :turn_right => nudge(:turn(turn_step))
+    :flip => play.flip(hand.selected else return)
+    :turn_over => play.flip(hand.selected_cluster else return)
+    :take_cluster => hand.select(hand.selected_cluster)
+    :slide_left => nudge(:slide(-slide_step, 0))
+    :slide_right => nudge(:slide(slide_step, 0))
+    :slide_up => nudge(:slide(0, -slide_step))
+    :slide_down => nudge(:slide(0, slide_step))
+    :let_go => let_go()
     :undo => play.undo()
     :redo => play.redo()
-    :hint => play.hint()
+    :hint => hinting.show_or_take()
+  }
+}
+
+fn nudge(move: Move) { play.nudge(hand.selected else return, move) }
+
+// Escape puts away one thing at a time.
+fn let_go() {
+  if hand.held is not none {
+    hand.put_back()
+  } else if hinting.is_advising {
+    hinting.close()
+  } else {
+    hand.select(none)
   }
 }
 

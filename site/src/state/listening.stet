@@ -1,5 +1,6 @@
 // Ties the calls to their cords: which are picked out, and which has just come clear.
 import ../rules/tangles { Tangle }
+import ./hand
 import ./play
 import ./sound
 
@@ -19,7 +20,7 @@ pub fn trace_cord(cord: Size?) { @traced = cord }
 
 pub fn is_picked_out(cord: Size) -> Bool {
   if @traced is some(traced) { return cord == traced }
-  piece = play.selected else return false
+  piece = hand.selected else return false
   ends = play.shown.cords[cord]
   piece.holds(ends.from.panel) or piece.holds(ends.to.panel)
 }

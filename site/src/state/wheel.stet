@@ -3,7 +3,7 @@ import page
 import ../rules/moves { turn_step }
 import ../rules/screen { Pixel }
 import ./events
-import ./play
+import ./hand
 
 // A notch of a mouse's wheel is one step, and a trackpad's small amounts turn a degree at a time.
 // A roll that begins away from the pieces scrolls the page as usual.
@@ -11,11 +11,11 @@ pub fn roll(event: PointerEvent) {
   if event.ctrl or event.dy == 0.0 or page.exists("dialog[open]") { return }
   size = (event.dy.abs() / 4.0).ceil().to_int_clamped(1, turn_step)
   degrees = if event.dy > 0.0 { size } else { -size }
-  if play.roll(pixel_of(event), events.point_under(event), degrees) { event.prevent_default() }
+  if hand.roll(pixel_of(event), events.point_under(event), degrees) { event.prevent_default() }
 }
 
 pub fn follow_mouse(event: PointerEvent) {
-  if not event.touch { play.follow_mouse(pixel_of(event)) }
+  if not event.touch { hand.follow_mouse(pixel_of(event)) }
 }
 
 // A browser gives the wheel's place in whole pixels, but a move's in fractions.

@@ -4,6 +4,8 @@ import ../rules/panel { board_size }
 import ../rules/scene
 import ../state/events { pointer_of }
 import ../state/glide
+import ../state/hand
+import ../state/hinting
 import ../state/listening
 import ../state/play
 import ./cord_view { CordView, CrossingMark, OverrunMark }
@@ -17,22 +19,22 @@ pub view BoardView() {
       id="board"
       class.gliding={glide.is_gliding}
       class.tracing={listening.traced is not none}
-      class.holding={play.held is not none}
+      class.holding={hand.held is not none}
       viewBox="0 0 {board_size} {board_size}"
       role="img"
       aria-label="The switchboard"
-      on.pointerdown={if event.button == 0 { play.press(pointer_of(event)) }}
-      on.pointermove={play.drag_to(pointer_of(event))}
-      on.pointerup={play.release(pointer_of(event))}
-      on.pointercancel={play.cancel_drag(event.id)}
-      on.lostpointercapture={play.cancel_drag(event.id)}
-      on.dblclick={play.double_click(pointer_of(event).point)}
+      on.pointerdown={if event.button == 0 { hand.press(pointer_of(event)) }}
+      on.pointermove={hand.drag_to(pointer_of(event))}
+      on.pointerup={hand.release(pointer_of(event))}
+      on.pointercancel={hand.cancel(event.id)}
+      on.lostpointercapture={hand.cancel(event.id)}
+      on.dblclick={hand.double_click(pointer_of(event).point)}
     >
       <Paints/>
       for i, cluster in play.hanging key i {
         <HaloView cluster={cluster} number={i + 1} outlines={play.outlines}/>
       }
-      for panel in gesture.stacking(play.shown, play.selected) {
+      for panel in gesture.stacking(play.shown, hand.selected) {
         <PanelView panel={panel} outline={play.outlines[panel]} cluster={cluster_number(panel)}/>
       }
       for tangle in play.found key "{tangle}" {
@@ -52,8 +54,10 @@ pub view BoardView() {
         if tangle is :crossing(_, _) { <CrossingMark at={scene.site_of(tangle, play.shown).0}/> }
       }
       if play.game.offer is some(offer) { <OfferMarks offer={offer}/> }
-      for panel in play.advice else [] { <FlipMark panel={panel} outline={play.outlines[panel]}/> }
-      if play.selected is some(piece) { <RingView piece={piece}/> }
+      for panel in hinting.advice else [] {
+        <FlipMark panel={panel} outline={play.outlines[panel]}/>
+      }
+      if hand.selected is some(piece) { <RingView piece={piece}/> }
     </svg>
     if play.is_won { <p class="plaque" role="status">"All lines clear"</p> }
   </div>

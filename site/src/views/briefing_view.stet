@@ -4,6 +4,7 @@ import widgets/dialog
 import ../boards/jobs { Traffic }
 import ../boards/shifts { Shift }
 import ../state/play
+import ../state/saving
 
 pub view ShiftPicker() {
   <nav aria-label="Shifts">
@@ -12,7 +13,7 @@ pub view ShiftPicker() {
         label={shift.time}
         tip={shift.title}
         is_current={play.job == :shift(shift)}
-        is_cleared={play.logbook.entry(:shift(shift))?.is_cleared else false}
+        is_cleared={saving.logbook.entry(:shift(shift))?.is_cleared else false}
         on.choose={play.open(:shift(shift))}
       />
     }
@@ -44,7 +45,7 @@ pub view BriefingView() {
     <p>
       {if play.is_won { play.job.farewell() } else { play.job.briefing() }}
     </p>
-    if play.logbook.entry(play.job)?.best is some(best) {
+    if saving.logbook.entry(play.job)?.best is some(best) {
       <p id="best">"Your best is {best.with_noun("move", "moves")}, with no hints."</p>
     }
     <div class="row">

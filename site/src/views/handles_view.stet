@@ -3,10 +3,11 @@ import ../rules/clusters { Cluster }
 import ../rules/gesture
 import ../rules/moves { Piece }
 import ../rules/scene { Outline }
+import ../state/hand
 import ../state/play
 
 pub view HaloView(cluster: Cluster, number: Size, outlines: [Outline]) {
-  is_selected = play.selected is some(piece) and cluster.members.any(member => piece.holds(member))
+  is_selected = hand.selected is some(piece) and cluster.members.any(member => piece.holds(member))
 
   <g class="halo halo-{number}" class.selected={is_selected}>
     for member in cluster.members {

@@ -4,20 +4,21 @@ import ../rules/flips
 import ../rules/names
 import ../rules/offer { Offer }
 import ../rules/scene { Outline, points }
+import ../state/hinting
 import ../state/play
 
 // The status is on the page even while it's empty, so that a screen reader hears what appears in
 // it.
 pub view HintView() {
-  <div class="hint" class.open={play.advice is not none}>
+  <div class="hint" class.open={hinting.is_advising}>
     <div role="status" aria-label="Offer and advice">
       if play.game.offer is some(offer) { <p id="offer">{offer.sentence()}</p> }
-      if play.advice is some(panels) {
+      if hinting.advice is some(panels) {
         <p id="advice" class.marking={not panels.is_empty()}>{flips.advice(panels)}</p>
       }
     </div>
-    if play.advice is not none {
-      <button class="ghost icon" aria-label="Close hint" on.click={play.close_hint()}>
+    if hinting.is_advising {
+      <button class="ghost icon" aria-label="Close hint" on.click={hinting.close()}>
         <Icon name={icons.x}/>
       </button>
     }

@@ -2,6 +2,7 @@
 import icons { Drawing, Icon }
 import ../rules/names
 import ../state/commands { Command }
+import ../state/hand
 import ../state/play
 
 pub view ToolsView() {
@@ -59,7 +60,7 @@ fn tip(command: Command) -> Text {
 pub view PanelPicker() {
   <div class="sr-only" role="group" aria-label="Panels">
     for panel in 0..play.shown.panels.size {
-      <button on.focus={play.select(:panel(panel))} on.click={play.select(:panel(panel))}>
+      <button on.focus={hand.select(:panel(panel))} on.click={hand.select(:panel(panel))}>
         "Panel {names.panel_letter(panel)}, {tangled_cords(panel).with_noun("cord", "cords")} tangled"
       </button>
     }
