@@ -77,6 +77,10 @@ pub fn Presses.new() -> Presses { Presses {} }
 
 fn Presses.holder(self) -> Press? { @recent.first_where(press => press.is_holding()) }
 
+pub fn Presses.is_down(self, pointer_id: Int) -> Bool {
+  @recent.any(press => press.is_down(pointer_id))
+}
+
 pub fn Presses.held(self) -> Grip? { @holder()?.hold?.grip }
 
 pub fn Presses.is_held_by(self, pointer_id: Int) -> Bool { @holder()?.start.id == pointer_id }

@@ -42,6 +42,8 @@ pub fn press(pointer: Pointer) {
 }
 
 pub fn drag_to(pointer: Pointer) {
+  // A mouse that only hovers changes no var, so that nothing is worked out again.
+  if not @pressing.is_down(pointer.id) { return }
   @pressing.follow(pointer)
   if @is_dragging { play.withdraw_offer() }
 }
