@@ -1,6 +1,8 @@
 // Winning a shift, and the lamp and the best score that it earns.
 import test_tabs { BrowserTab, css, open_tab, wait }
-import ./inspector { center, effort, expect_honest_figures, has_best, layout, tangle_count, wiring }
+import ./inspector {
+  center, effort, expect_honest_figures, has_best, is_picked, layout, tangle_count, wiring,
+}
 import ./player { flip, open_shift, press_on, pull, turn_to_best, win_by_hints }
 
 with test_tabs
@@ -114,9 +116,22 @@ test "the last shift leads to a Quiet board, or to the overtime board that was l
   expect (layout(tab), wiring(tab)) == left
 }
 
+test "README.md's example clears the first shift, by keys alone" {
+  set_time_limit(120s)
+  tab = open_tab("/")
+  for (letter, tabs, turns, left) in [
+    ("A", 10, 5, 8), ("B", 1, 18, 6), ("C", 1, 10, 3), ("D", 1, 10, 0),
+  ] {
+    for key in List.filled(tabs, "tab") + List.filled(turns, "e") { tab.press(key) }
+    expect is_picked(tab, letter) and tangle_count(tab) == left
+  }
+
+  expect tab.is_visible("All lines clear")
+  expect tab.texts(css("#best")) == ["Your best is 4 moves, with no hints."]
+}
+
 fn briefing(tab: BrowserTab) -> Text { tab.texts(css(".briefing > p"))[0] }
 
-// README.md gives these keys as its example.
 test "tangling a won board brings back its briefing, and leaves its lamp and its best score" {
   set_time_limit(120s)
   tab = open_shift("10 pm")
